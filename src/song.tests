@@ -1,0 +1,26 @@
+import ./pitch
+
+test "from G4, the tune is the one in the songbooks" {
+  sung = List.filled_by(length, step => pitch.name(tune(67, step))).join(" ")
+  expect sung == "G4 G4 A4 G4 C5 B4 G4 G4 A4 G4 D5 C5 G4 G4 G5 E5 C5 B4 A4 F5 F5 E5 C5 D5 C5"
+}
+
+test "the leap is the octave in the third line, after the only deep breath" {
+  expect notes[leap].line == 3 and notes[leap].rise - notes[leap - 1].rise == 12
+  step = each(0..length)
+  expect (notes[step].breath is :deep) == (step == leap)
+}
+
+test "in every key, each note of the tune is in its chord's triad" (opening: Opening) {
+  for step in 0..length {
+    expect role(opening, step, tune(opening, step)) is some(:root | :third | :fifth)
+  }
+}
+
+test "from G4, the song ends on C major with an added D" {
+  expect role(67, 24, 48) == :root
+  expect role(67, 24, 64) == :third
+  expect role(67, 24, 55) == :fifth
+  expect role(67, 24, 74) == :color
+  expect role(67, 24, each(61, 63, 65, 66, 68, 69, 70, 71)) is none
+}
