@@ -1,0 +1,101 @@
+// Who is at the party: guests that the user describes, and guests that a seed invites.
+import random
+import ./pitch { Ceiling }
+
+// The kind of voice sets its timbre. How high it can go is the guest's own.
+pub type Voice = bass | tenor | alto | treble
+
+pub data Guest { name: Text, ceiling: Ceiling, voice: Voice }
+
+pub table Problem | message: LogLine {
+  shape           | "write a guest as NAME:CEILING or NAME:CEILING:VOICE, as in Ann:A4"
+  name            | "a guest needs a name, with no control characters"
+  ceiling         | "a ceiling is a note from C3 to C7, such as A4, F#4 or Bb4"
+  voice           | "a voice is bass, tenor, alto or treble"
+}
+
+// Reads NAME:CEILING or NAME:CEILING:VOICE.
+pub fn parse(text: Str) -> Guest {
+  fields = text.split(':').map(field => field.trim())
+  if not 2 <= fields.size <= 3 { fail Problem.shape }
+  name = fields[0]
+  if name.is_empty() or name.char_list().any(c => c.is_unsafe_to_print()) { fail Problem.name }
+  note = pitch.parse(fields[1]) else fail Problem.ceiling
+  ceiling = Ceiling.of(note) else fail Problem.ceiling
+  if fields.size == 2 { return Guest { name, ceiling, voice: likely_voice(ceiling) } }
+  voice = Voice.from_name(fields[2]) else fail Problem.voice
+  Guest { name, ceiling, voice }
+}
+
+table likely_voice(ceiling: Ceiling) -> Voice {
+  48..=65 => :bass
+  66..=68 => :tenor
+  69..=72 => :alto
+  else    => :treble
+}
+
+// These are party singers, whose ceilings are near the top of a speaking voice. They're close
+// together, which lets a unison last until the leap and then break all at once.
+data Circle { voice: Voice, lowest: Ceiling, highest: Ceiling, names: Text }
+
+const uncles = Circle {
+  voice: :tenor,
+  lowest: 71,
+  highest: 75,
+  names: "Uncle Bo, Uncle Lionel, Uncle Dev, Uncle Marco, Uncle Ike, Uncle Rufus",
+}
+
+const circles: List<Circle> = [
+  Circle {
+    voice: :bass,
+    lowest: 65,
+    highest: 68,
+    names: "Grandpa Abe, Big Tom, Mr. Okafor, Old Henrik, Dad, Grandpa Luis",
+  },
+  Circle {
+    voice: :alto,
+    lowest: 68,
+    highest: 71,
+    names: "Aunt Bea, Grandma Rose, Mrs. Tanaka, Mom, Aunt Imelda, Nana Pearl",
+  },
+  Circle {
+    voice: :treble,
+    lowest: 69,
+    highest: 71,
+    names: "Little Mia, Cousin Priya, Young Ollie, Cousin Wren, Little Zeke, Cousin Ada",
+  },
+  Circle {
+    voice: :tenor,
+    lowest: 67,
+    highest: 70,
+    names: "Cousin Sam, Neighbor Ted, Cousin Yusuf, Godfather Lev, Dr. Finch, Cousin Joel",
+  },
+]
+
+// The address book has room for one uncle, and six guests from each of the four circles.
+pub type Invitations = Int where 0 <= it <= 25
+
+// Invites an uncle, and then one guest from each circle in turn, so that a small party is mixed.
+pub fn invite(seed: Int, count: Invitations) -> List<Guest> {
+  var rng = random.new(seed)
+  var party: List<Guest> = [gather(uncles, edit rng)[0]]
+  gathered = circles.map(circle => gather(circle, edit rng))
+  for seat in 0..count - 1 {
+    party.push(gathered[seat % circles.size][seat / circles.size])
+  }
+
+  party.truncate(count)
+  party
+}
+
+// Returns everyone in the circle, in a random order.
+fn gather(circle: Circle, edit rng: random.Rng) -> List<Guest> {
+  var members = circle.names.split(',').map(name => Guest {
+    name: name.trim(),
+    ceiling: rng.between(circle.lowest, circle.highest),
+    voice: circle.voice,
+  })
+
+  rng.shuffle(edit members)
+  members
+}

@@ -1,0 +1,31 @@
+test "a guest has a name, a ceiling and perhaps a voice" {
+  expect parse("Uncle Bo:D5:tenor") == Guest { name: "Uncle Bo", ceiling: 74, voice: :tenor }
+  expect parse("Zoë : Bb4") == Guest { name: "Zoë", ceiling: 70, voice: :alto }
+  expect parse("Abe:C3") == Guest { name: "Abe", ceiling: 48, voice: :bass }
+  expect parse("Mia:C7") == Guest { name: "Mia", ceiling: 96, voice: :treble }
+}
+
+test "a mistake in a guest is named" {
+  expect parse(each("", "Ann", "Ann:A4:alto:loud")) fails :shape
+  expect parse(each(":A4", " :A4", "A\nnn:A4")) fails :name
+  expect parse(each("Ann:", "Ann:high", "Ann:B2", "Ann:C#7")) fails :ceiling
+  expect parse(each("Ann:A4:", "Ann:A4:kazoo")) fails :voice
+}
+
+test "a seed invites as many different people as are asked for" (seed: Int, count: Invitations) {
+  party = invite(seed, count)
+  expect party.size == count
+  expect Set.of(party.map(guest => guest.name)).size == count
+}
+
+test "a larger party keeps the guests of a smaller one" (seed: Int, count: Invitations) {
+  expect invite(seed, count) == invite(seed, 25)[..count]
+}
+
+test "five guests have an uncle and every kind of voice" (seed: Int) {
+  party = invite(seed, 5)
+  expect party[0].name.starts_with("Uncle")
+  expect Voice.all.all(voice => party.any(guest => guest.voice == voice))
+}
+
+test "different seeds invite different parties" { expect invite(1, 8) != invite(2, 8) }
