@@ -91,3 +91,10 @@ pub fn role(opening: Opening, step: Step, pitch: Pitch) -> Role? {
   if degree == chord.color { return :color }
   none
 }
+
+// Returns the lowest pitch, from `lowest` up, that's the root of this step's chord.
+pub fn root_from(opening: Opening, step: Step, lowest: Int) -> Int {
+  claim lowest <= result < lowest + 12
+
+  lowest + (opening + 5 + notes[step].chord.root - lowest).floor_mod(12)
+}

@@ -24,3 +24,23 @@ test "from G4, the song ends on C major with an added D" {
   expect role(67, 24, 74) == :color
   expect role(67, 24, each(61, 63, 65, 66, 68, 69, 70, 71)) is none
 }
+
+// The claims about chords rest on `role`, so this spells each chord out by hand.
+table spelling(chord: Chord) -> Str {
+  :one   => "C E G D"
+  :two   => "D F A C"
+  :three => "E G B D"
+  :four  => "F A C G"
+  :five  => "G B D F"
+  :six   => "A C E G"
+}
+
+test "in every key and octave, a chord has its four notes and no others" (opening: Opening) {
+  for step in 0..length {
+    spelled = spelling(notes[step].chord).words().map(letter => letter + "4")
+    for sung in 0..128 {
+      in_c_major = pitch.name(60 + (sung - opening + 7).floor_mod(12))
+      expect role(opening, step, sung) == spelled.find(in_c_major).map(at => Role.all[at])
+    }
+  }
+}

@@ -1,0 +1,129 @@
+// What one guest sings. This module holds the rules, and the caller supplies the taste.
+import ./guests { Guest }
+import ./pitch { Ceiling, Opening, Pitch }
+import ./song { Step }
+
+pub type Part {
+  pub readonly guest: Guest,
+  pub readonly opening: Opening,
+  pub readonly escape: Step?,  // The note on which the guest gives up, if there is one.
+  pub readonly pitches: [Pitch; song.length],
+}
+  // No note is above the ceiling.
+  claim every step in 0..song.length { @pitches[step] <= @guest.ceiling }
+  claim is_first_too_high(@escape, @opening, @guest.ceiling)
+  claim every step in 0..song.length {
+    follows_rules(@pitches[step], step, @escape, @opening, @guest.ceiling)
+  }
+
+// A guest gives up on the first note that's above their ceiling, and for no other reason.
+spec fn is_first_too_high(escape: Step?, opening: Opening, ceiling: Ceiling) -> Bool {
+  (every step in 0..(escape else song.length) { song.tune(opening, step) <= ceiling })
+    and if escape is some(step) { song.tune(opening, step) > ceiling }
+}
+
+// A guest sings the tune until the escape. From then on they're under the tune, in the chord, and
+// from a major third to two octaves below their ceiling. The escape itself lands in the triad.
+spec fn follows_rules(
+  sung: Pitch,
+  step: Step,
+  escape: Step?,
+  opening: Opening,
+  ceiling: Ceiling,
+) -> Bool {
+  if step < (escape else song.length) { return sung == song.tune(opening, step) }
+  sung < song.tune(opening, step)
+    and ceiling - 24 <= sung <= ceiling - 4
+    and song.role(opening, step, sung) is some(role)
+    and if escape == step { role != :color }
+}
+
+pub fn Part.is_on_tune(self, step: Step) -> Bool { step < (@escape else song.length) }
+
+pub fn find_escape(opening: Opening, ceiling: Ceiling) -> Step? {
+  claim is_first_too_high(result, opening, ceiling)
+
+  for step in 0..song.length {
+    if song.tune(opening, step) > ceiling { return step }
+  }
+
+  none
+}
+
+// A note of a lower part that the rules allow, and the note that was sung before it.
+pub data Choice { step: Step, pitch: Pitch, role: song.Role, previous: Pitch }
+
+// Wherever the rules leave a choice, the guest takes the one that costs least.
+pub fn sing(guest: Guest, opening: Opening, cost: fn(Choice) -> Int) -> Part {
+  claim result.guest == guest and result.opening == opening
+
+  escape = find_escape(opening, guest.ceiling)
+  var pitches: [Pitch; song.length] = [0; song.length], previous: Pitch = opening
+  for step in 0..song.length {
+    invariant every done in 0..step {
+      follows_rules(pitches[done], done, escape, opening, guest.ceiling)
+    }
+
+    pitches[step] = if step < (escape else song.length) {
+      song.tune(opening, step)
+    } else {
+      lower_note(opening, guest.ceiling, step, escape == step, previous, cost)
+    }
+
+    previous = pitches[step]
+  }
+
+  Part { guest, opening, escape, pitches }
+}
+
+fn lower_note(
+  opening: Opening,
+  ceiling: Ceiling,
+  step: Step,
+  is_landing: Bool,
+  previous: Pitch,
+  cost: fn(Choice) -> Int,
+) -> Pitch {
+  // This leaves more than an octave to choose from, so the chord's root is always there.
+  proved require ceiling < opening + 12
+  claim ceiling - 24 <= result <= ceiling - 4 and result < song.tune(opening, step)
+  claim song.role(opening, step, result) is some(role) and if is_landing { role != :color }
+
+  lowest = ceiling - 24
+  highest = min(ceiling - 4, song.tune(opening, step) - 1)
+  var best: Pitch = song.root_from(opening, step, lowest)
+  var least = cost(Choice { step, pitch: best, role: :root, previous })
+  for pitch in lowest..=highest {
+    invariant lowest <= best <= highest
+    invariant song.role(opening, step, best) is some(role) and if is_landing { role != :color }
+
+    role = song.role(opening, step, pitch) else continue
+    if is_landing and role is :color { continue }
+    price = cost(Choice { step, pitch, role, previous })
+    if price < least {
+      best = pitch
+      least = price
+    }
+  }
+
+  best
+}
+
+// A start that's an octave or more under a guest's ceiling leaves them on the tune throughout.
+pub proof fn a_low_start_gives_unison(part: Part) {
+  require part.opening + 12 <= part.guest.ceiling
+  claim part.escape is none
+  claim every step in 0..song.length { part.pitches[step] == song.tune(part.opening, step) }
+}
+
+// From any higher start, the guest has given up by the leap.
+pub proof fn a_high_start_breaks_by_the_leap(part: Part) {
+  require part.opening + 12 > part.guest.ceiling
+  claim part.escape is some(step) and step <= song.leap
+  prove song.tune(part.opening, song.leap) == part.opening + 12
+}
+
+pub proof fn a_higher_start_breaks_no_later(low: Part, high: Part) {
+  require low.guest == high.guest, low.opening <= high.opening
+  claim if low.escape is some(late) { high.escape is some(early) and early <= late }
+}

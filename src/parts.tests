@@ -1,0 +1,26 @@
+import ./pitch
+
+fn smooth_part(opening: Opening, ceiling: Ceiling) -> Part {
+  guest = Guest { name: "Ann", ceiling, voice: :alto }
+  sing(guest, opening, choice => (choice.pitch - choice.previous).abs())
+}
+
+test "from C4, each ceiling gives up where the tune first passes it" {
+  expect find_escape(60, 59) == 0
+  expect find_escape(60, each(60, 61)) == 2
+  expect find_escape(60, each(62..65)) == 4
+  expect find_escape(60, each(65, 66)) == 10
+  expect find_escape(60, each(67..72)) == song.leap
+  expect find_escape(60, 72) is none
+}
+
+test "a guest who gives up at the leap doesn't go back to the tune" {
+  part = smooth_part(60, 69)
+  expect part.is_on_tune(13) and not part.is_on_tune(14) and not part.is_on_tune(24)
+  expect part.pitches[12..].map(sung => pitch.name(sung)).join(" ")
+    == "C4 C4 C4 C4 C4 C4 C4 Bb3 Bb3 A3 A3 Bb3 A3"
+}
+
+test "the highest start leaves the lowest ceiling something to sing" {
+  expect smooth_part(96, 48).pitches.all(sung => 24 <= sung <= 44)
+}
