@@ -51,7 +51,7 @@ pub fn find_escape(opening: Opening, ceiling: Ceiling) -> Step? {
 }
 
 // A note of a lower part that the rules allow, and the note that was sung before it.
-pub data Choice { step: Step, pitch: Pitch, role: song.Role, previous: Pitch }
+pub data Choice { step: Step, pitch: Pitch, role: song.Role, previous: Pitch, is_landing: Bool }
 
 // Wherever the rules leave a choice, the guest takes the one that costs least.
 pub fn sing(guest: Guest, opening: Opening, cost: fn(Choice) -> Int) -> Part {
@@ -92,14 +92,14 @@ fn lower_note(
   lowest = ceiling - 24
   highest = min(ceiling - 4, song.tune(opening, step) - 1)
   var best: Pitch = song.root_from(opening, step, lowest)
-  var least = cost(Choice { step, pitch: best, role: :root, previous })
+  var least = cost(Choice { step, pitch: best, role: :root, previous, is_landing })
   for pitch in lowest..=highest {
     invariant lowest <= best <= highest
     invariant song.role(opening, step, best) is some(role) and if is_landing { role != :color }
 
     role = song.role(opening, step, pitch) else continue
     if is_landing and role is :color { continue }
-    price = cost(Choice { step, pitch, role, previous })
+    price = cost(Choice { step, pitch, role, previous, is_landing })
     if price < least {
       best = pitch
       least = price

@@ -1,0 +1,122 @@
+// How the lower parts settle into harmony. Each guest listens to those who have already chosen, and
+// takes a nearby note that the chord is missing. This is only taste: parts.stet has the rules.
+import ./guests { Guest }
+import ./parts { Choice, Part }
+import ./pitch { Opening, Pitch }
+import ./song { Role }
+
+// Where a guest sits among the lower parts.
+type Seat = bottom | top | middle
+
+// Returns the opening that puts the leap a semitone out of reach of the second-highest guest, so
+// that at most one is left up there. A guest who's alone can't reach it either.
+pub fn too_high_for(party: [Guest]) -> Opening {
+  require not party.is_empty()
+
+  ceilings = party.map(guest => guest.ceiling).sorted()
+  ceilings[max(ceilings.size - 2, 0)] - 11
+}
+
+// Returns the parts in the order of the guests.
+pub fn arrange(party: [Guest], opening: Opening) -> List<Part> {
+  claim result.size == party.size
+  claim every at, part in result { part.guest == party[at] and part.opening == opening }
+
+  // Everyone starts out with a part that ignores the others.
+  var arranged = party.map(guest => parts.sing(guest, opening, _ => 0))
+  var leavers = List.filled_by(party.size, at => at).filter(at => arranged[at].escape is not none)
+  leavers.sort_by(at => (party[at].ceiling, Int(party[at].voice)))
+
+  var heard = [Sound {}; song.length]
+  for step in 0..song.length {
+    tune = song.tune(opening, step)
+    if arranged.any(part => part.is_on_tune(step)) { heard[step].add(opening, step, tune) }
+  }
+
+  // The lowest voice chooses first, and then the rest from the top down.
+  for turn in 0..leavers.size {
+    rank = if turn == 0 { 0 } else { leavers.size - turn }
+    seat: Seat = if turn == 0 { :bottom } else if turn == 1 { :top } else { :middle }
+    guest = party[leavers[rank]]
+
+    // Similar ceilings would huddle together, so the guests' homes are spread out by rank.
+    home = guest.ceiling - if rank == 0 { 19 } else { 16 - 12 * rank / (leavers.size - 1) }
+    part = parts.sing(guest, opening, choice => {
+      effort(choice, home) + heard[choice.step].cost(choice, seat, song.tune(opening, choice.step))
+    })
+
+    for step in 0..song.length {
+      if not part.is_on_tune(step) { heard[step].add(opening, step, part.pitches[step]) }
+    }
+
+    arranged[leavers[rank]] = part
+  }
+
+  arranged
+}
+
+// A singer likes small steps, and to stay near home.
+fn effort(choice: Choice, home: Int) -> Int {
+  from_home = choice.pitch - home
+  stride = if choice.is_landing { 0 } else { (choice.pitch - choice.previous).abs() }
+  from_home * from_home / 3 + 2 * stride
+}
+
+// What's being sung on one step so far. However many guests have the tune, it counts as one voice.
+type Sound { by_pitch: [Int; 128] = [0; 128], by_role: [Int; 4] = [0; 4] }
+
+fn Sound.add(edit self, opening: Opening, step: song.Step, sung: Pitch) {
+  role = song.role(opening, step, sung) else panic("every note that's sung is in its chord")
+  @by_pitch[sung] += 1
+  @by_role[Int(role)] += 1
+}
+
+fn Sound.has(self, role: Role) -> Bool { @by_role[Int(role)] > 0 }
+
+// The third makes a chord warm, so it's wanted most, but it's the worst note to double.
+table cost_of_role(role: Role, is_sung: Bool) -> Int {
+  :third | false => -36
+  :root  | false => -30
+  :fifth | false => -22
+  :color | false => -14
+  :root  | true  => 0
+  :fifth | true  => 3
+  :third | true  => 9
+  :color | true  => 60
+}
+
+// The bottom voice holds the root, or at a pinch the third.
+table cost_at_bottom(role: Role) -> Int {
+  :root  => 0
+  :third => 34
+  :fifth => 60
+  :color => 500
+}
+
+fn Sound.cost(self, choice: Choice, seat: Seat, tune: Pitch) -> Int {
+  if seat is :bottom { return cost_at_bottom(choice.role) }
+  var cost = cost_of_role(choice.role, @has(choice.role)) + 24 * @by_pitch[choice.pitch]
+  if choice.role is :color and not (@has(:root) and @has(:third) and @has(:fifth)) { cost += 60 }
+
+  // Once the tune is abandoned, the top voice picks up what it can of it in a lower octave.
+  if seat is :top and @by_pitch[tune] == 0 and (tune - choice.pitch) % 12 == 0 { cost -= 55 }
+
+  bass = @by_pitch.find_where(voices => voices > 0)
+  if bass is some(lowest) and lowest != tune and choice.pitch < lowest { cost += 80 }
+  for other, voices in @by_pitch {
+    if voices > 0 {
+      cost += roughness(min(other, choice.pitch), (other - choice.pitch).abs())
+    }
+  }
+
+  cost
+}
+
+// A semitone grates anywhere, and the lower an interval is, the wider it has to be to sound clear.
+table roughness(lower: Pitch, semitones: Int) -> Int {
+  _      | 1 or 13 => 200
+  0..=56 | 2       => 90
+  _      | 2       => 12
+  0..=47 | 3..=6   => 50
+  _      | _       => 0
+}
