@@ -40,6 +40,11 @@ spec fn follows_rules(
 
 pub fn Part.is_on_tune(self, step: Step) -> Bool { step < (@escape else song.length) }
 
+// Returns the position of whoever starts the song, who is naturally the one with the highest voice.
+pub fn find_starter(arranged: [Part]) -> Int {
+  arranged.find_max_by(part => part.guest.ceiling) else panic("a party has at least one guest")
+}
+
 pub fn find_escape(opening: Opening, ceiling: Ceiling) -> Step? {
   claim is_first_too_high(result, opening, ceiling)
 

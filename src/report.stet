@@ -1,0 +1,52 @@
+// The printout that tells who gave up where.
+import ./parts { Part }
+import ./pitch { Opening }
+import ./song { Step }
+
+pub fn tell(arranged: [Part]) -> Text {
+  starter = arranged[parts.find_starter(arranged)]
+  company = match arranged.size - 1 {
+    0 => "nobody joins in"
+    1 => "one guest politely joins in"
+    others => "{others} guests politely join in"
+  }
+
+  var lines: List<Text> = [
+    "{starter.guest.name} starts the song on {pitch.name(starter.opening)}, and {company}.",
+  ]
+
+  for step in 0..song.length {
+    leavers = arranged.filter(part => part.escape == step).sorted_by(part => part.guest.ceiling)
+    if not leavers.is_empty() { lines.push(place(starter.opening, step)) }
+    for part in leavers {
+      lines.push("  {who(part)} gives up and slides down to {pitch.name(part.pitches[step])}.")
+    }
+  }
+
+  lines.push(ending(arranged))
+  lines.join("\n")
+}
+
+fn who(part: Part) -> Text {
+  "{part.guest.name} (ceiling {pitch.name(part.guest.ceiling)})"
+}
+
+fn place(opening: Opening, step: Step) -> Text {
+  note = song.notes[step]
+  tune = pitch.name(song.tune(opening, step))
+  match step {
+    0 => "Line 1, on the very first note, {tune}:"
+    _ if step == song.leap => "Line {note.line}, at the great leap to {tune}:"
+    else => "Line {note.line}, where \"{note.syllable}\" climbs to {tune}:"
+  }
+}
+
+fn ending(arranged: [Part]) -> Text {
+  holdouts = arranged.filter(part => part.escape is none).map(part => who(part))
+  if holdouts.size == arranged.size { return "Nobody gives up. It's plain unison throughout." }
+  match holdouts {
+    [] => "Nobody is left on the tune. It was too high for everyone."
+    [alone] => "{alone} is still up there, alone, at the end."
+    else => "Still on the tune at the end: {holdouts.join(", ")}."
+  }
+}
