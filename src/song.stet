@@ -28,7 +28,11 @@ pub table Chord | root: Degree | third: Degree | fifth: Degree | color: Degree {
 // What a pitch does in a chord. The color is the seventh or ninth that's added to the triad.
 pub type Role = root | third | fifth | color
 
-pub type Breath = no_breath | quick | deep
+pub table Breath | seconds: F64 {
+  no_breath      | 0.0
+  quick          | 0.6
+  deep           | 1.0
+}
 
 pub data Note {
   line: Int,
@@ -39,19 +43,20 @@ pub data Note {
   breath: Breath = :no_breath,  // The breath that's taken just before the note.
 }
 
-// A beat is about 0.9 s. The singers linger on the first note, the leap, the name and the end.
+// A beat is about a second. The singers linger on the name and the end, and on each note that's
+// the highest yet, so that anyone who gives up there has time to slide down and be heard landing.
 pub const notes: [Note; length] = [
   note(1, "Hap-", 0, :one, 2.0, :quick),
   note(1, "-py", 0, :one, 0.36),
-  note(1, "birth-", 2, :four, 0.95),
+  note(1, "birth-", 2, :four, 1.15),
   note(1, "-day", 0, :one, 0.9),
-  note(1, "to", 5, :one, 1.0),
+  note(1, "to", 5, :one, 1.25),
   note(1, "you", 4, :five, 1.5),
   note(2, "Hap-", 0, :five, 0.6, :quick),
   note(2, "-py", 0, :five, 0.32),
-  note(2, "birth-", 2, :two, 0.9),
+  note(2, "birth-", 2, :two, 1.0),
   note(2, "-day", 0, :five, 0.9),
-  note(2, "to", 7, :five, 1.1),
+  note(2, "to", 7, :five, 1.4),
   note(2, "you", 5, :one, 1.5),
   note(3, "Hap-", 0, :one, 0.62, :quick),
   note(3, "-py", 0, :one, 0.45),
@@ -78,6 +83,13 @@ fn note(
 ) -> Note {
   Note { line, syllable, rise, chord, seconds, breath }
 }
+
+// Returns when the note begins, in seconds, which is after its breath.
+pub fn onset(step: Step) -> F64 {
+  notes[..step].sum(each => each.breath.seconds + each.seconds) + notes[step].breath.seconds
+}
+
+pub const duration: F64 = onset(length - 1) + notes[length - 1].seconds
 
 pub fn tune(opening: Opening, step: Step) -> Pitch { opening + notes[step].rise }
 
