@@ -1,0 +1,57 @@
+import ./guests { Guest }
+import ./harmony
+import ./pitch { Opening }
+import ./song
+
+// Holds one note under a ceiling of A4, and returns four seconds from after it has settled.
+fn hold(note: F64, seed: Int) -> List<Frame> {
+  var rng = random.new(seed)
+  intents = List.filled(5 * curves.frame_rate, Intent { pitch: note, loudness: 1.0 })
+  copy perform(intents, 69, edit rng)[curves.frame_rate..]
+}
+
+fn mean(frames: [Frame], of: fn(Frame) -> F64) -> F64 { frames.sum(of) / F64(frames.size) }
+
+fn unsteadiness(frames: [Frame]) -> F64 {
+  center = mean(frames, frame => frame.pitch)
+  mean(frames, frame => (frame.pitch - center).powi(2)).sqrt()
+}
+
+test "a comfortable note is in tune, alive and unstrained" (seed: Int) {
+  frames = hold(60.0, seed)
+  expect mean(frames, frame => frame.pitch).is_near(60.0, 0.08)
+  expect 0.05 < unsteadiness(frames) < 0.2
+  expect frames.all(frame => frame.strain == 0.0)
+}
+
+test "nearing the ceiling, the voice thins and wavers" (seed: Int) {
+  easy = hold(60.0, seed)
+  high = hold(68.0, seed)
+  expect mean(high, frame => frame.loudness) < 0.75 * mean(easy, frame => frame.loudness)
+  expect unsteadiness(high) > 1.3 * unsteadiness(easy)
+}
+
+test "a note at the ceiling is only a little flat, and one above it isn't reached" (seed: Int) {
+  expect 68.75 < mean(hold(69.0, seed), frame => frame.pitch) < 69.0
+  expect hold(81.0, seed).all(frame => frame.pitch <= 69.0)
+}
+
+test "every note of a part is reached, and nothing jumps" (
+  guest: Guest,
+  opening: Opening,
+  seed: Int,
+) {
+  var rng = random.new(seed)
+  arranged = harmony.arrange([guest], opening)
+  frames = perform(phrasing.plan(arranged, 0, edit rng), guest.ceiling, edit rng)
+  for step, note in song.notes {
+    frame = frames[curves.frame_at(song.onset(step) + 0.88 * note.seconds)]
+    expect frame.pitch.is_near(F64(arranged[0].pitches[step]), 0.9) and frame.loudness > 0.05
+  }
+
+  for at in 1..frames.size {
+    expect frames[at].pitch.is_near(frames[at - 1].pitch, 0.8)
+    expect frames[at].loudness.is_near(frames[at - 1].loudness, 0.05)
+    expect frames[at].air.is_near(frames[at - 1].air, 0.02)
+  }
+}
