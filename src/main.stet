@@ -1,9 +1,13 @@
-// The command: it gathers the party, has them sing, and tells who gave up where.
+// The command: it gathers the party, saves their singing, and tells who gave up where.
 import cli
+import io
 import ./guests { Guest }
 import ./harmony
 import ./pitch { Opening }
+import ./recording
 import ./report
+import ./voice
+import ./wav
 
 const usual_party_size = 8
 
@@ -12,13 +16,15 @@ data Options {
   start: Text?,  // the opening note, from C2 to C7 (default: just too high for this party)
   guest: List<Text>,  // a guest and their top note, as in Ann:A4 or "Uncle Bo:D5:tenor"
   invite: guests.Invitations?,  // how many guests the seed invites (default: 8, or 0 with --guest)
-  seed: Int = 1,  // chooses who is invited
+  seed: Int = 1,  // chooses who is invited, and the quirks of their voices
+  out: cli.File?,  // where to save the sound (default: too-high.wav)
 }
 
 Options is cli.Cli {
   start as "-s --start NOTE",
   guest as "-g --guest NAME:CEILING[:VOICE]",
-  invite as "-n --invite COUNT"
+  invite as "-n --invite COUNT",
+  out as "-o --out FILE"
 }
 
 fn gather_party(options: Options) -> List<Guest> {
@@ -50,6 +56,11 @@ fn main() -> u8 {
   options = cli.read<Options>("too-high") catch e { return cli.report(e) }
   party = gather_party(options) catch e { return cli.report(e) }
   opening = choose_opening(options.start, party) catch e { return cli.report(e) }
-  Console.print(report.tell(harmony.arrange(party, opening)))
+  arranged = harmony.arrange(party, opening)
+  sound = wav.encode(recording.record(arranged, options.seed), voice.sample_rate)
+  path: Path = if options.out is some(file) { file.path() } else { "too-high.wav" }
+  io.save(path, sound) catch e { return io.report(1, "too-high: couldn't save {e}") }
+  Console.print(report.tell(arranged))
+  Console.print("Saved {options.out?.text() else "too-high.wav"}.")
   0
 }

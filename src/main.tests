@@ -1,5 +1,5 @@
 // These tests run the real main on a simulated machine.
-import server/scenarios { CommandResult, run_command }
+import server/scenarios { CommandResult, read_file_bytes, run_command }
 
 fn with_tool(scene: fn()) { scenarios.run(main, autostart: false, scene) }
 
@@ -16,9 +16,12 @@ test "named guests sing from the chosen note" with scenarios {
         Line 2, where "to" climbs to G4:
           Abe (ceiling F4) gives up and slides down to C3.
         Bo (ceiling D5) is still up there, alone, at the end.
+        Saved too-high.wav.
 
         """,
     }
+
+    expect read_file_bytes("too-high.wav") is some(saved) and saved.starts_with("RIFF")
   })
 }
 
@@ -38,5 +41,15 @@ test "a mistake in the options is explained" with scenarios {
     expect is_refused("--invite 0", "a party needs at least one guest")
     expect is_refused("--invite 26", "--invite")
     expect is_refused("--seed x", "--seed")
+    expect read_file_bytes("too-high.wav") is none
+  })
+}
+
+test "a file that can't be saved is an error" with scenarios {
+  with_tool(() => {
+    expect run_command("-g Mia:C7 -o nowhere/song.wav") == CommandResult {
+      exit_code: 1,
+      stderr: "too-high: couldn't save \"nowhere/song.wav\": no such file or folder\n",
+    }
   })
 }

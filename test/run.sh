@@ -5,8 +5,17 @@ set -eu
 "$PROGRAM" > usual.txt
 grep -q 'at the great leap' usual.txt
 grep -q 'Uncle .* is still up there, alone' usual.txt
+[ "$(head -c 4 too-high.wav)" = RIFF ]
 
-"$PROGRAM" --start E3 > low.txt
+# The same seed gives the same sound, and another doesn't.
+"$PROGRAM" --seed 1 -o same.wav > /dev/null
+cmp too-high.wav same.wav
+"$PROGRAM" --seed 2 -o other.wav > /dev/null
+if cmp -s too-high.wav other.wav; then exit 1; fi
+
+# The largest party that a seed can invite.
+"$PROGRAM" --start E3 --invite 25 -o low.wav > low.txt
 grep -q 'plain unison throughout' low.txt
+[ "$(wc -c < low.wav)" = "$(wc -c < too-high.wav)" ]
 
 "$PROGRAM" --help | grep -q usage

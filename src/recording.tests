@@ -1,0 +1,63 @@
+import ./guests
+import ./harmony
+import ./listening { heard_pitch, level, level_at, peak, treble }
+import ./pitch { Opening }
+import ./song { Step }
+
+fn arrange(opening: Opening, party: [Str]) -> List<Part> {
+  harmony.arrange(party.map(guest => guests.parse(guest)), opening)
+}
+
+// Returns what's heard for `length` seconds, from `from` seconds after a note begins.
+fn excerpt(samples: [F64], step: Step, from: F64, length: F64) -> [F64] {
+  start = Int((song.onset(step) + from) * F64(voice.sample_rate))
+  samples[start..start + Int(length * F64(voice.sample_rate))]
+}
+
+fn mono(mix: [Stereo]) -> List<F64> { mix.map(pair => (pair.left + pair.right) / 2.0) }
+
+test "a voice is heard on each note of its part, and never above its ceiling" {
+  set_time_limit(120s)
+  arranged = arrange(60, ["Bea:G4"])
+  samples = sing(arranged, 0, 1)
+  for step, note in song.notes {
+    heard = heard_pitch(excerpt(samples, step, 0.75 * note.seconds, 0.04)) else panic("no pitch")
+    expect heard.is_near(F64(arranged[0].pitches[step]), 0.6)
+  }
+
+  // She's at her ceiling for all of the second "to", and while she tries for the leap.
+  step = each(10, song.leap)
+  for moment in 0..30 {
+    heard = heard_pitch(excerpt(samples, step, 0.2 + 0.01 * F64(moment), 0.03))
+    expect heard is some(note) and 66.0 < note <= 67.0
+  }
+}
+
+test "at the leap there's a breath, and then every part can be heard" {
+  set_time_limit(120s)
+  arranged = arrange(60, ["Bo:D5:tenor", "Abe:F4", "Bea:A4", "Mia:B4"])
+  samples = mono(record(arranged, 1))
+  breath = excerpt(samples, song.leap, -0.4, 0.2)
+  chord = excerpt(samples, song.leap, 2.0, 0.2)
+  expect heard_pitch(breath[..2000]) is none
+  expect 0.1 < level(breath) / level(chord) < 0.4
+  for part in arranged {
+    expect level_at(chord, pitch.hertz(F64(part.pitches[song.leap]))) > 0.1 * level(chord)
+  }
+}
+
+test "a recording has no clicks, doesn't clip, and begins and ends in silence" {
+  set_time_limit(120s)
+  mix = record(arrange(each(36, 62, 96), ["Abe:C3", "Bea:A4", "Mia:C7"]), 2)
+  for samples in [mix.map(pair => pair.left), mix.map(pair => pair.right)] {
+    expect 0.3 < peak(samples) < 0.61
+    expect peak(treble(samples)) < 0.001
+    expect peak(samples[..100]) < 1e-5 and peak(samples[samples.size - 100..]) < 1e-5
+  }
+}
+
+test "everyone has a place of their own in front of the listener" {
+  size = each(1, 2, 3, 8, 25)
+  places = List.filled_by(size, at => position(at, size))
+  expect places.all(place => place.abs() < 0.7 and places.count(other => other == place) == 1)
+}
