@@ -4,6 +4,7 @@ import parallel
 import random
 import ./parts { Part }
 import ./phrasing
+import ./room
 import ./singer
 import ./voice
 import ./wav { Stereo }
@@ -34,6 +35,7 @@ pub fn record(arranged: [Part], seed: Int) -> List<Stereo> {
     },
   )
 
+  room.add_echoes(edit mix)
   normalize(edit mix)
   mix
 }
