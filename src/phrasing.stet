@@ -12,8 +12,8 @@ pub data Intent {
   air: F64 = 0.0,       // The loudness of breath with no voice in it.
 }
 
-// This leaves time for the last voice to stop and the room to fall quiet.
-pub const frame_count: Int = curves.frame_at(song.duration + 2.5)
+// This leaves time for the candles, and then for the room to fall quiet.
+pub const frame_count: Int = curves.frame_at(song.duration + 5.0)
 
 // Returns an intent for each frame of the recording.
 pub fn plan(arranged: [Part], singer: Int, edit rng: random.Rng) -> List<Intent> {
@@ -35,8 +35,22 @@ pub fn plan(arranged: [Part], singer: Int, edit rng: random.Rng) -> List<Intent>
     add_note(edit intents, part, step, end, persistence, prominence(arranged, part, step))
   }
 
-  intents.grow_to(frame_count, Intent { pitch: F64(part.pitches[song.length - 1]) })
+  add_puff(edit intents, F64(part.pitches[song.length - 1]), pick(edit rng, -0.05, 0.05))
   intents
+}
+
+// Fills the rest of the recording with a hush, a breath in, and a puff at the candles.
+fn add_puff(edit intents: List<Intent>, pitch: F64, lateness: F64) {
+  for frame in intents.size..frame_count {
+    time = curves.seconds_at(frame) - song.duration - lateness
+    inhale = ease(time, 0.7, 1.3) * (1.0 - ease(time, 1.35, 1.5))
+    puff = ease(time, 1.75, 1.8) * (1.0 - ease(time, 1.8, 2.8)).powi(2)
+    intents.push(Intent {
+      pitch,
+      openness: ease(time, 0.5, 1.0) * (1.0 - ease(time, 1.5, 1.9)),
+      air: 0.12 * inhale + 0.36 * puff,
+    })
+  }
 }
 
 // Those who are left on the tune sing out, so that the chord doesn't bury them.

@@ -38,3 +38,11 @@ test "every plan fills the recording, and begins and ends in silence" (seed: Int
     expect edge.loudness == 0.0 and edge.air == 0.0
   }
 }
+
+test "after the song there's a hush, a breath and a puff, with no voice in them" (seed: Int) {
+  intents = plan_of(0, seed)
+  after = [0.4, 1.3, 1.62, 1.9].map(seconds => intents[curves.frame_at(song.duration + seconds)])
+  expect after.all(intent => intent.loudness == 0.0)
+  expect after[0].air == 0.0 and after[2].air == 0.0
+  expect after[3].air > 2.0 * after[1].air > 0.0
+}
