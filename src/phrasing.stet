@@ -86,14 +86,14 @@ fn add_breath(edit intents: List<Intent>, part: Part, step: Step, end: F64) {
   }
 }
 
-// The song begins shyly on "oo", opens to "ah" at the leap, and then softens again.
+// The song begins shyly between "oo" and "oh", opens to "ah" at the leap, and then softens again.
 table expression(step: Step) -> (F64, F64) {
-  0..=5   => (0.68, 0.2)
-  6..=11  => (0.75, 0.4)
-  12..=13 => (0.78, 0.5)
+  0..=5   => (0.68, 0.35)
+  6..=11  => (0.75, 0.5)
+  12..=13 => (0.78, 0.6)
   14..=15 => (1.0, 1.0)
   16..=18 => (0.88, 0.8)
-  else    => (0.8, 0.6)
+  else    => (0.8, 0.65)
 }
 
 fn add_note(
@@ -111,25 +111,27 @@ fn add_note(
   length = curves.seconds_at(frames)
   for frame in 0..frames {
     time = curves.seconds_at(frame)
+    attack = if song.notes[step].breath is :no_breath { 1.0 } else { ease(time, -0.05, 0.15) }
     swell = 0.85 + 0.15 * (pi * time / length).sin()
 
     // Between notes the lips close a little, as for a "w", so that repeated notes can be heard.
     parting = if ends_phrase { 0.0 } else { ease(time, length - 0.13, length - 0.05) }
     release = if ends_phrase { ease(time, length - min(0.4 * length, 0.4), length) } else { 0.0 }
     farewell = if is_last { ease(time, 0.35 * length, length) } else { 0.0 }
+    fading = (1.0 - 0.7 * parting) * (1.0 - release) * (1.0 - 0.6 * farewell)
     intents.push(Intent {
-      pitch: aim(part, step, time / length, persistence),
-      loudness: gain * loudness * swell * (1.0 - 0.55 * parting) * (1.0 - release)
-        * (1.0 - 0.6 * farewell),
+      pitch: aim(part, step, time, length, persistence),
+      loudness: gain * loudness * attack * swell * fading,
       openness: openness * (1.0 - 0.7 * parting) * (1.0 - farewell),
     })
   }
 }
 
-// On the note that's too high, the singer clings to their ceiling for a while and then slides down.
-fn aim(part: Part, step: Step, along: F64, persistence: F64) -> F64 {
+// On the note that's too high, the singer clings to their ceiling and then slides down. Different
+// ceilings clash with each other, so nobody clings for long.
+fn aim(part: Part, step: Step, time: F64, length: F64, persistence: F64) -> F64 {
   landing = F64(part.pitches[step])
   if part.escape != step { return landing }
-  letting_go = 0.3 * persistence
-  blend(F64(part.guest.ceiling), landing, ease(along, letting_go, letting_go + 0.28))
+  letting_go = persistence * min(0.3 * length, 0.6)
+  blend(F64(part.guest.ceiling), landing, ease(time, letting_go, letting_go + 0.3 * length))
 }

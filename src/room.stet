@@ -4,7 +4,7 @@ import ./wav { Stereo }
 
 // How long an echo takes to fall by 60 dB.
 const ringing_seconds = 1.5
-const echo_level = 0.2
+const echo_level = 0.26
 
 // These lengths, in samples, are primes, so that echoes don't pile up on each other.
 const wall_lengths: [Int; 8] = [1031, 1327, 1523, 1871, 2053, 2399, 2687, 3083]
