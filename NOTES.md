@@ -16,3 +16,18 @@
 4. Starting higher never makes anyone give up later.
 5. The voices sound like breathing people, with no clicks and no harshness.
 6. The printout tells the truth about who gave up where.
+
+## Other rules that a user would notice
+- The guest with the highest ceiling starts the song, and sings its first moment alone.
+- A guest only gives up on a note that's the highest yet, so there are five places for it: the first
+  note, "birth-" and "to" in line 1, "to" in line 2, and the leap.
+- The chords are chosen to hold every note of the tune, so line 3 goes I, vi, iii, IV. Each has a
+  seventh or a ninth, which a voice may add once the triad is covered.
+- Once nobody is on the tune, the top voice may echo bits of it in a lower octave, as chord notes.
+- Whoever is left on the tune sings out, so that the chord doesn't bury them.
+- A seed's first guest is always an uncle. Who it invites doesn't depend on the opening note, and a
+  larger party keeps the guests of a smaller one.
+- The same options give the same file. Its peak level is always the same, and it replaces any file
+  of that name.
+- Either sharps or flats can be typed, but the black keys are printed as C#, Eb, F#, Ab and Bb.
+- The exit code is 2 for a mistake in the options, and 1 if the file can't be saved.
