@@ -17,6 +17,9 @@ const peak_level = 0.6
 const groups = 4
 
 pub fn record(arranged: [Part], seed: Int) -> List<Stereo> {
+  // Every voice in the mix comes from `sing`, whose claims hold it under its ceiling.
+  claim never uses voice.render except [sing]
+
   silence = List.filled(phrasing.frame_count * voice.samples_per_frame, Stereo {})
   var mix = parallel.fold(
     arranged.size,
@@ -41,6 +44,25 @@ pub fn record(arranged: [Part], seed: Int) -> List<Stereo> {
 }
 
 fn sing(arranged: [Part], at: Int, seed: Int) -> List<F64> {
+  // The guest sings their own part, with their own ceiling and their own kind of voice.
+  claim before phrasing.plan(planned, whose, _) { planned == arranged and whose == at }
+  claim before singer.perform(intents, ceiling, _) {
+    ceiling == arranged[at].guest.ceiling
+      and any phrasing.plan(_, _, _) returned planned { identical(planned, intents) }
+  }
+
+  claim before voice.render(frames, kind, _) {
+    kind == arranged[at].guest.voice
+      and any singer.perform(_, _, _) returned performed { identical(performed, frames) }
+  }
+
+  // Nothing that's turned into sound is above that ceiling.
+  claim before voice.render(frames, _, _) {
+    every frame in frames { frame.pitch <= F64(arranged[at].guest.ceiling) }
+  }
+
+  claim any voice.render(_, _, _) returned samples { identical(samples, result) }
+
   guest = arranged[at].guest
   var rng = random.stream(seed, at)
   intents = phrasing.plan(arranged, at, edit rng)

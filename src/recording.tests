@@ -33,6 +33,33 @@ test "a voice is heard on each note of its part, and never above its ceiling" {
   }
 }
 
+test "in a party, each voice clings to its own ceiling before it lands" {
+  set_time_limit(120s)
+  arranged = arrange(60, ["Bea:A4", "Bo:D5:tenor", "Ted:G4", "Mia:B4"])
+  (at, ceiling) = each((0, 69.0), (2, 67.0), (3, 71.0))
+  samples = sing(arranged, at, 1)
+  for moment in 0..20 {
+    heard = heard_pitch(excerpt(samples, song.leap, 0.25 + 0.01 * F64(moment), 0.03))
+    expect heard is some(note) and ceiling - 1.0 < note <= ceiling
+  }
+
+  landing = heard_pitch(excerpt(samples, song.leap, 2.2, 0.04)) else panic("no pitch")
+  expect landing.is_near(F64(arranged[at].pitches[song.leap]), 0.4)
+}
+
+// The claims stop at the frames. This is about what a listener hears: a note that's right at the
+// ceiling, where a slip of a few cents would cross it.
+test "a voice that's lower than the starter's wavers under its own ceiling" {
+  set_time_limit(120s)
+  samples = sing(arrange(60, ["Bo:G5:tenor", "Mia:C5"]), 1, 1)
+  heard = List.filled_by(60, moment => {
+    heard_pitch(excerpt(samples, song.leap, 0.6 + 0.02 * F64(moment), 0.03)) else panic("no pitch")
+  })
+
+  expect heard.all(note => 71.0 < note <= 72.0)
+  expect heard.any(note => note < 71.7) and heard.any(note => note > 71.9)
+}
+
 test "at the leap there's a breath, and then every part can be heard" {
   set_time_limit(120s)
   arranged = arrange(60, ["Bo:D5:tenor", "Abe:F4", "Bea:A4", "Mia:B4"])
