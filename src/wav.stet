@@ -6,6 +6,18 @@ const bytes_per_pair = 4
 
 // Each sample has to be from -1 to 1. Nothing is clipped, since that would be heard.
 pub fn encode(sound: [Stereo], sample_rate: Int) -> List<u8> {
+  // A player is told the rate and the layout. If either were wrong, every pitch would be too.
+  claim result.le32(24) is some(rate) and rate == sample_rate
+  claim result.le16(22) == 2 and result.le16(32) == 4 and result.le16(34) == 16
+
+  // After the header come all the pairs, in order, and nothing else.
+  claim result.size == 44 + 4 * sound.size
+  claim result.le32(40) is some(size) and size == 4 * sound.size
+  claim every at, pair in sound {
+    result.le16(44 + 4 * at) == quantize(pair.left)
+      and result.le16(46 + 4 * at) == quantize(pair.right)
+  }
+
   data_bytes = sound.size * bytes_per_pair
   var out = List<u8>()
   out.extend("RIFF")
@@ -30,5 +42,8 @@ pub fn encode(sound: [Stereo], sample_rate: Int) -> List<u8> {
 
 // Returns the sample in two's complement.
 fn quantize(sample: F64) -> u16 {
+  // It's the nearest that 16 bits can hold, so a loud sample never wraps around into a click.
+  claim (F64(i16.wrap(result)) - sample * 32_767.0).abs() <= 0.501
+
   u16.wrap((sample * 32_767.0).round().to_int(-32_767, 32_767) else panic("a sample is too loud"))
 }
