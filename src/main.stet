@@ -3,6 +3,7 @@ import cli
 import io
 import ./guests { Guest }
 import ./harmony
+import ./parts { Part }
 import ./pitch { Opening }
 import ./recording
 import ./report
@@ -52,7 +53,38 @@ fn choose_opening(start: Text?, party: [Guest]) -> Opening {
   fail cli.invalid("too-high", "--start is a note from C2 to C7, such as C4, F#3 or Bb3")
 }
 
+spec fn is_the_arrangement(given: [Part]) -> Bool {
+  any harmony.arrange(_, _) returned arranged { given == arranged }
+}
+
 fn main() -> u8 {
+  // There's one arrangement, for the party and the opening that were chosen.
+  claim harmony.arrange.calls.size <= 1
+  claim before harmony.arrange(singers, first_note) {
+    (any gather_party(_) returned gathered { singers == gathered })
+      and any choose_opening(_, _) returned chosen { first_note == chosen }
+  }
+
+  // That arrangement is the one that's recorded, and the one that's told of.
+  claim before recording.record(recorded, _) { is_the_arrangement(recorded) }
+  claim before report.tell(told) { is_the_arrangement(told) }
+
+  // What's saved is that recording, and it plays at the rate that the voices were rendered for.
+  claim never uses files except [io.save]
+  claim before io.save(_, bytes, _) {
+    any recording.record(_, _) returned mix {
+      any wav.encode(encoded, rate) returned file {
+        identical(encoded, mix) and rate == voice.sample_rate and bytes == file
+      }
+    }
+  }
+
+  // Nothing is told of a song that wasn't saved.
+  claim before Console.print(_) { io.save returned _ }
+  claim if result == 0 {
+    any report.tell(_) returned story { Console.print(story) called }
+  }
+
   options = cli.read<Options>("too-high") catch e { return cli.report(e) }
   party = gather_party(options) catch e { return cli.report(e) }
   opening = choose_opening(options.start, party) catch e { return cli.report(e) }

@@ -1,5 +1,7 @@
 // These tests run the real main on a simulated machine.
 import server/scenarios { CommandResult, read_file_bytes, run_command }
+import ./listening { excerpt, heard_pitch, level, level_around, play }
+import ./song
 
 fn with_tool(scene: fn()) { scenarios.run(main, autostart: false, scene) }
 
@@ -7,6 +9,13 @@ fn is_refused(arguments: Str, reason: Str) -> Bool {
   ran = run_command(arguments)
   ran.exit_code == 2 and ran.stdout.is_empty() and ran.stderr.contains(reason)
 }
+
+fn play_saved(path: Str) -> List<F64> { play(read_file_bytes(path) else panic("it wasn't saved")) }
+
+fn note_named(name: Str) -> F64 { F64(pitch.parse(name) else panic("it isn't a note")) }
+
+// Returns how much of the sound is at this note, from 0 to about 1.
+fn share_of(sound: [F64], name: Str) -> F64 { level_around(sound, note_named(name)) / level(sound) }
 
 test "named guests sing from the chosen note" with scenarios {
   with_tool(() => {
@@ -22,6 +31,54 @@ test "named guests sing from the chosen note" with scenarios {
     }
 
     expect read_file_bytes("too-high.wav") is some(saved) and saved.starts_with("RIFF")
+  })
+}
+
+test "from a low start, the saved file is the tune in unison" with scenarios {
+  set_time_limit(120s)
+  with_tool(() => {
+    expect run_command("-s G3 -g Bea:A4 -g Mia:C5:treble -g Ted:G4 -o low.wav").stdout == """
+      Mia starts the song on G3, and 2 guests politely join in.
+      Nobody gives up. It's plain unison throughout.
+      Saved low.wav.
+
+      """
+
+    sound = play_saved("low.wav")
+    tune = "G3 G3 A3 G3 C4 B3 G3 G3 A3 G3 D4 C4 G3 G3 G4 E4 C4 B3 A3 F4 F4 E4 C4 D4 C4"
+    for step, name in tune.words().list() {
+      moment = excerpt(sound, step, 0.65 * song.notes[step].seconds, 0.08)
+      expect heard_pitch(moment) is some(heard) and heard.is_near(note_named(name), 0.4)
+    }
+  })
+}
+
+// Returns the note that the printout says this guest slides down to.
+fn landing_of(name: Str, printout: Str) -> Text {
+  lines = printout.lines()
+  line = lines.first_where(each => each.starts_with("  {name} (")) else panic("nobody gave up")
+  (line.cut_last(' ').1 else panic("it has no last word")).trim_suffix(".")
+}
+
+test "each landing in the printout is heard in the saved file, where it says" with scenarios {
+  set_time_limit(120s)
+  with_tool(() => {
+    printout = run_command("-s D4 -g Bea:B4 -g Bo:E5:tenor -g Abe:G4").stdout
+    expect printout.contains("Line 2, where \"to\" climbs to A4:\n  Abe ")
+    expect printout.contains("Line 3, at the great leap to D5:\n  Bea ")
+    expect printout.contains("Bo (ceiling E5) is still up there")
+
+    sound = play_saved("too-high.wav")
+    for (name, step) in [("Abe", 10), ("Bea", song.leap)] {
+      landing = landing_of(name, printout)
+      expect share_of(excerpt(sound, step - 1, 0.0, 0.3), landing) < 0.02
+      expect share_of(excerpt(sound, step, 0.75 * song.notes[step].seconds, 0.3), landing) > 0.15
+    }
+
+    // Bo has the opening note, the leap and the last note.
+    for (step, name) in [(0, "D4"), (song.leap, "D5"), (24, "G4")] {
+      expect share_of(excerpt(sound, step, 1.2, 0.6), name) > 0.3
+    }
   })
 }
 

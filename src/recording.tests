@@ -1,17 +1,11 @@
 import ./guests
 import ./harmony
-import ./listening { heard_pitch, level, level_at, peak, treble }
+import ./listening { excerpt, heard_pitch, level, level_at, peak, treble }
 import ./pitch { Opening }
-import ./song { Step }
+import ./song
 
 fn arrange(opening: Opening, party: [Str]) -> List<Part> {
   harmony.arrange(party.map(guest => guests.parse(guest)), opening)
-}
-
-// Returns what's heard for `length` seconds, from `from` seconds after a note begins.
-fn excerpt(samples: [F64], step: Step, from: F64, length: F64) -> [F64] {
-  start = Int((song.onset(step) + from) * F64(voice.sample_rate))
-  samples[start..start + Int(length * F64(voice.sample_rate))]
 }
 
 fn mono(mix: [Stereo]) -> List<F64> { mix.map(pair => (pair.left + pair.right) / 2.0) }
