@@ -19,7 +19,7 @@ pub fn blend(from: F64, to: F64, along: F64) -> F64 { from + (to - from) * along
 pub fn pick(edit rng: random.Rng, low: F64, high: F64) -> F64 { blend(low, high, rng.float()) }
 
 // Follows a target as a muscle does: it sets off gently, and never overshoots.
-pub type Glide { pull: F64, leading: F64, value: F64 }
+pub type Glide { pull: F64, leading: F64, pub readonly value: F64 }
 
 // The value trails its target by about `lag` seconds.
 pub fn Glide.new(value: F64, lag: F64) -> Glide {

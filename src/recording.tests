@@ -1,6 +1,6 @@
 import ./guests
 import ./harmony
-import ./listening { excerpt, heard_pitch, level, level_at, peak, treble }
+import ./listening { excerpt, heard_pitch, level, level_around, level_at, peak, treble }
 import ./pitch { Opening }
 import ./song
 
@@ -52,6 +52,23 @@ test "a voice that's lower than the starter's wavers under its own ceiling" {
 
   expect heard.all(note => 71.0 < note <= 72.0)
   expect heard.any(note => note < 71.7) and heard.any(note => note > 71.9)
+}
+
+// The seed and the notes are the same, so only the ceiling differs.
+test "a note at the ceiling is heard as softer, thinner and breathier than with room to spare" {
+  set_time_limit(120s)
+  seed = each(1, 2)
+  takes = ["Bea:C6:alto", "Bea:A4:alto"].map(guest => {
+    copy excerpt(sing(arrange(57, [guest]), 0, seed), song.leap, 0.6, 1.8)
+  })
+
+  // The note is A4. Its first overtone is an octave up, and between the two there's only breath.
+  levels = takes.map(sound => level(sound))
+  bodies = takes.map(sound => level_around(sound, 69.0) / level_around(sound, 81.0))
+  airs = takes.map(sound => level_around(sound, 76.0) / level(sound))
+  expect levels[1] < 0.7 * levels[0]
+  expect bodies[1] < 0.7 * bodies[0]
+  expect airs[1] > 1.7 * airs[0]
 }
 
 test "at the leap there's a breath, and then every part can be heard" {

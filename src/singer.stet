@@ -53,8 +53,11 @@ fn Throat.new(pitch: F64, edit rng: random.Rng) -> Throat {
 fn Throat.follow(edit self, intent: Intent, ceiling: Ceiling, edit rng: random.Rng) -> Frame {
   claim result.pitch <= F64(ceiling)
 
+  // The strain goes by where the voice is, before its vibrato and wavers.
+  claim identical(result.strain, strain_at(@pitch.value, ceiling))
+
   center = @pitch.next(intent.pitch)
-  strain = ease(center, F64(ceiling - 4), F64(ceiling))
+  strain = strain_at(center, ceiling)
   is_settled = intent.loudness > 0.0 and (intent.pitch - center).abs() < 0.3
   calm = @calm.next(if is_settled { 1.0 } else { 0.0 })
 
@@ -75,6 +78,15 @@ fn Throat.follow(edit self, intent: Intent, ceiling: Ceiling, edit rng: random.R
     air: @air.next(intent.air),
     strain,
   }
+}
+
+fn strain_at(pitch: F64, ceiling: Ceiling) -> F64 {
+  // A comfortable note has no strain. It's half way up at a whole tone under the ceiling.
+  claim if pitch <= F64(ceiling - 4) { result == 0.0 }
+  claim if pitch >= F64(ceiling - 2) { result >= 0.49 } by { cases ceiling }
+  claim if pitch >= F64(ceiling) { result == 1.0 } by { cases ceiling }
+
+  ease(pitch, F64(ceiling - 4), F64(ceiling))
 }
 
 // Within this many semitones of the ceiling, the voice starts to run out of room.

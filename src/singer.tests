@@ -31,6 +31,12 @@ test "nearing the ceiling, the voice thins and wavers" (seed: Int) {
   expect unsteadiness(high) > 1.3 * unsteadiness(easy)
 }
 
+test "the strain grows with each semitone toward the ceiling" (seed: Int) {
+  strains = [65.0, 66.0, 67.0, 68.0, 69.0].map(note => mean(hold(note, seed), each => each.strain))
+  expect strains[0] == 0.0 and strains[4] == 1.0
+  for at in 1..strains.size { expect strains[at] > strains[at - 1] + 0.1 }
+}
+
 test "a note at the ceiling is only a little flat, and one above it isn't reached" (seed: Int) {
   expect 68.75 < mean(hold(69.0, seed), frame => frame.pitch) < 69.0
   expect hold(81.0, seed).all(frame => frame.pitch <= 69.0)

@@ -42,6 +42,17 @@ test "strain takes the body out of a note" {
   expect level_at(steady(thin, :alto), 220.0) < 0.7 * level_at(steady(open, :alto), 220.0)
 }
 
+test "a tone has some breath between its harmonics, and a strained one has twice as much" {
+  voice = each(Voice.all)
+  airs = [0.0, 1.0].map(strain => {
+    samples = steady(Frame { ..easy, strain }, voice)
+    level(List.filled_by(10, at => level_at(samples, 220.0 * (F64(at) + 1.5))))
+  })
+
+  expect 0.0005 < airs[0] < 0.01
+  expect airs[1] > 2.0 * airs[0]
+}
+
 test "a breath can be heard, and has no pitch" {
   samples = steady(Frame { ..easy, loudness: 0.0, air: 1.0, openness: 1.0 }, each(Voice.all))
   expect 0.7 < level(samples) < 1.4
