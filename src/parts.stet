@@ -42,6 +42,9 @@ pub fn Part.is_on_tune(self, step: Step) -> Bool { step < (@escape else song.len
 
 // Returns the position of whoever starts the song, who is naturally the one with the highest voice.
 pub fn find_starter(arranged: [Part]) -> Int {
+  claim 0 <= result < arranged.size
+  claim every part in arranged { part.guest.ceiling <= arranged[result].guest.ceiling }
+
   arranged.find_max_by(part => part.guest.ceiling) else panic("a party has at least one guest")
 }
 

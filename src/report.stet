@@ -16,7 +16,7 @@ pub fn tell(arranged: [Part]) -> Text {
   ]
 
   for step in 0..song.length {
-    leavers = arranged.filter(part => part.escape == step).sorted_by(part => part.guest.ceiling)
+    leavers = leavers_at(arranged, step)
     if not leavers.is_empty() { lines.push(place(starter.opening, step)) }
     for part in leavers {
       lines.push("  {who(part)} gives up and slides down to {pitch.name(part.pitches[step])}.")
@@ -25,6 +25,30 @@ pub fn tell(arranged: [Part]) -> Text {
 
   lines.push(ending(arranged))
   lines.join("\n")
+}
+
+// The claims below go by the notes that are sung, and not by what a part says of its escape.
+spec fn sings_tune_before(part: Part, end: Int) -> Bool {
+  every step in 0..song.length {
+    if step < end { part.pitches[step] == song.tune(part.opening, step) }
+  }
+}
+
+spec fn leaves_tune_at(part: Part, step: Step) -> Bool {
+  sings_tune_before(part, step) and part.pitches[step] != song.tune(part.opening, step)
+}
+
+// Returns those who give up on this note, from the lowest ceiling to the highest.
+fn leavers_at(arranged: [Part], step: Step) -> List<Part> {
+  claim is_permutation(result, arranged.filter(part => leaves_tune_at(part, step)))
+
+  arranged.filter(part => part.escape == step).sorted_by(part => part.guest.ceiling)
+}
+
+fn holdouts_of(arranged: [Part]) -> List<Part> {
+  claim result == arranged.filter(part => sings_tune_before(part, song.length))
+
+  arranged.filter(part => part.escape is none)
 }
 
 fn who(part: Part) -> Text {
@@ -42,7 +66,7 @@ fn place(opening: Opening, step: Step) -> Text {
 }
 
 fn ending(arranged: [Part]) -> Text {
-  holdouts = arranged.filter(part => part.escape is none).map(part => who(part))
+  holdouts = holdouts_of(arranged).map(part => who(part))
   if holdouts.size == arranged.size { return "Nobody gives up. It's plain unison throughout." }
   match holdouts {
     [] => "Nobody is left on the tune. It was too high for everyone."

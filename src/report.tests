@@ -47,3 +47,84 @@ test "each guest is listed once, where their notes leave the tune" (seed: Int, o
     expect heading.ends_with(" {pitch.name(song.tune(opening, step))}:")
   }
 }
+
+// The five notes that are the highest yet, as the printout introduces them.
+table heading(step: Int) -> Str {
+  0    => "Line 1, on the very first note,"
+  2    => "Line 1, where \"birth-\" climbs to"
+  4    => "Line 1, where \"to\" climbs to"
+  10   => "Line 2, where \"to\" climbs to"
+  14   => "Line 3, at the great leap to"
+  else => "(nobody can give up here)"
+}
+
+// Works out all but the first line from the notes alone, without looking at any part's escape.
+fn model(arranged: [Part], opening: Opening) -> Text {
+  var text = "", on_tune = copy arranged
+  for step in 0..song.length {
+    tune = song.tune(opening, step)
+    if on_tune.any(part => part.pitches[step] != tune) {
+      text.add("{heading(step)} {pitch.name(tune)}:\n")
+    }
+
+    for ceiling in 48..=96 {
+      for part in on_tune {
+        if part.guest.ceiling != ceiling or part.pitches[step] == tune { continue }
+        text.add("  {part.guest.name} (ceiling {pitch.name(ceiling)}) gives up")
+        text.add(" and slides down to {pitch.name(part.pitches[step])}.\n")
+      }
+    }
+
+    on_tune.retain(part => part.pitches[step] == tune)
+  }
+
+  left = on_tune.map(part => "{part.guest.name} (ceiling {pitch.name(part.guest.ceiling)})")
+  if left.size == arranged.size {
+    return text + "Nobody gives up. It's plain unison throughout."
+  }
+
+  if left.is_empty() {
+    return text + "Nobody is left on the tune. It was too high for everyone."
+  }
+
+  if left.size == 1 {
+    return text + "{left[0]} is still up there, alone, at the end."
+  }
+
+  text + "Still on the tune at the end: {left.join(", ")}."
+}
+
+fn check_against_model(party: [Guest], opening: Opening) {
+  arranged = harmony.arrange(party, opening)
+  printout = tell(arranged)
+  rest = model(arranged, opening)
+  expect printout.ends_with(rest)
+
+  company = match party.size {
+    1 => "nobody joins in"
+    2 => "one guest politely joins in"
+    else => "{party.size - 1} guests politely join in"
+  }
+
+  highest = party.filter(guest => party.all(other => other.ceiling <= guest.ceiling))
+  expect highest.any(guest => {
+    printout == "{guest.name} starts the song on {pitch.name(opening)}, and {company}.\n{rest}"
+  })
+}
+
+test "any party's printout agrees with a plain model" (
+  first: Guest,
+  others: List<Guest>,
+  opening: Opening,
+) {
+  check_against_model([first] + others, opening)
+}
+
+test "the largest invited party's printout agrees with the model, from every start" {
+  check_against_model(guests.invite(1, 25), each(36..=96))
+}
+
+test "guests who have the same name and ceiling are each listed" {
+  twin = guests.parse("Ann:A4")
+  check_against_model([twin, guests.parse("Bo:D5"), twin], each(57, 58, 63, 70))
+}
