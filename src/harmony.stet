@@ -3,7 +3,7 @@
 import ./guests { Guest }
 import ./parts { Choice, Part }
 import ./pitch { Opening, Pitch }
-import ./song { Role }
+import ./song { Role, Step }
 
 // Where a guest sits among the lower parts.
 type Seat = bottom | top | middle
@@ -12,9 +12,27 @@ type Seat = bottom | top | middle
 // that at most one is left up there. A guest who's alone can't reach it either.
 pub fn too_high_for(party: [Guest]) -> Opening {
   require not party.is_empty()
+  claim party.count(guest => guest.ceiling >= result + 12) <= min(party.size - 1, 1)
+
+  // It's only just too high: from a semitone lower, two could reach the leap, or a lone guest.
+  claim party.count(guest => guest.ceiling >= result + 11) >= min(party.size, 2)
 
   ceilings = party.map(guest => guest.ceiling).sorted()
-  ceilings[max(ceilings.size - 2, 0)] - 11
+  runner_up = max(ceilings.size - 2, 0)
+  spec top = ceilings[runner_up]
+  prove ceilings.count(each => each > top) <= ceilings.size - runner_up - 1 by {
+    count_join(ceilings[..runner_up + 1], ceilings[runner_up + 1..], each => each > top)
+    count_range(ceilings[..runner_up + 1], each => each > top)
+  }
+
+  prove ceilings.count(each => each >= top) >= ceilings.size - runner_up by {
+    count_join(ceilings[..runner_up], ceilings[runner_up..], each => each >= top)
+    prove every each in ceilings[runner_up..] { each >= top }
+  }
+
+  prove party.count(guest => guest.ceiling > top) == ceilings.count(each => each > top)
+  prove party.count(guest => guest.ceiling >= top) == ceilings.count(each => each >= top)
+  ceilings[runner_up] - 11
 }
 
 // Returns the parts in the order of the guests.
@@ -55,6 +73,13 @@ pub fn arrange(party: [Guest], opening: Opening) -> List<Part> {
   arranged
 }
 
+// From a higher start, at least as many guests are on lower parts at every point of the song.
+pub proof fn a_higher_start_is_no_poorer(party: [Guest], low: Opening, high: Opening, step: Step) {
+  require low <= high
+  claim arrange(party, low).count(part => part.pitches[step] < song.tune(low, step))
+    <= arrange(party, high).count(part => part.pitches[step] < song.tune(high, step))
+}
+
 // A singer likes small steps, and to stay near home.
 fn effort(choice: Choice, home: Int) -> Int {
   from_home = choice.pitch - home
@@ -65,7 +90,7 @@ fn effort(choice: Choice, home: Int) -> Int {
 // What's being sung on one step so far. However many guests have the tune, it counts as one voice.
 type Sound { by_pitch: [Int; 128] = [0; 128], by_role: [Int; 4] = [0; 4] }
 
-fn Sound.add(edit self, opening: Opening, step: song.Step, sung: Pitch) {
+fn Sound.add(edit self, opening: Opening, step: Step, sung: Pitch) {
   role = song.role(opening, step, sung) else panic("every note that's sung is in its chord")
   @by_pitch[sung] += 1
   @by_role[Int(role)] += 1

@@ -127,3 +127,17 @@ pub proof fn a_higher_start_breaks_no_later(low: Part, high: Part) {
   require low.guest == high.guest, low.opening <= high.opening
   claim if low.escape is some(late) { high.escape is some(early) and early <= late }
 }
+
+// These are the notes that are the highest yet: the first, "birth-" and "to" in line 1, "to" in
+// line 2, and the leap.
+pub proof fn there_are_five_places_to_give_up(part: Part) {
+  claim if part.escape is some(step) { step is 0 | 2 | 4 | 10 | 14 }
+}
+
+// Whatever the chords are said to be, a landing never clashes with the tune above it. Octaves
+// aside, they're the same note, or a third, a fourth, a fifth or a sixth apart.
+pub proof fn a_landing_is_consonant(part: Part) {
+  claim if part.escape is some(step) {
+    (song.tune(part.opening, step) - part.pitches[step]) % 12 is 0 | 3 | 4 | 5 | 7 | 8 | 9
+  }
+}

@@ -5,6 +5,42 @@ test "from G4, the tune is the one in the songbooks" {
   expect sung == "G4 G4 A4 G4 C5 B4 G4 G4 A4 G4 D5 C5 G4 G4 G5 E5 C5 B4 A4 F5 F5 E5 C5 D5 C5"
 }
 
+// The claims about who gives up where rest on `tune`.
+test "from any other opening, it's the same tune" {
+  opening = each(36..=96)
+  for step in 0..length { expect tune(opening, step) - opening == tune(67, step) - 67 }
+}
+
+fn words_of(line: Int) -> Text {
+  notes.filter(note => note.line == line).map(note => note.syllable).join(" ")
+}
+
+test "the printout's lines and syllables are the song's" {
+  expect words_of(each(1, 2, 4)) == "Hap- -py birth- -day to you"
+  expect words_of(3) == "Hap- -py birth- -day dear some- -one"
+  expect notes.map(note => note.line).is_sorted()
+}
+
+test "there's a breath before each line, and before the leap" {
+  for step, note in notes {
+    starts_line = step == 0 or notes[step - 1].line != note.line
+    expect (note.breath is not :no_breath) == (starts_line or step == leap)
+  }
+}
+
+fn chords_of(line: Int) -> List<Chord> {
+  var chords = notes.filter(note => note.line == line).map(note => note.chord)
+  chords.dedup()
+  chords
+}
+
+test "each line has its chords" {
+  expect chords_of(1) == [:one, :four, :one, :five]
+  expect chords_of(2) == [:five, :two, :five, :one]
+  expect chords_of(3) == [:one, :six, :three, :four]
+  expect chords_of(4) == [:two, :one, :six, :five, :one]
+}
+
 test "the leap is the octave in the third line, after the only deep breath" {
   expect notes[leap].line == 3 and notes[leap].rise - notes[leap - 1].rise == 12
   step = each(0..length)
