@@ -17,6 +17,13 @@ pub const frame_count: Int = curves.frame_at(song.duration + 5.0)
 
 // Returns an intent for each frame of the recording.
 pub fn plan(arranged: [Part], singer: Int, edit rng: random.Rng) -> List<Intent> {
+  // The notes are the singer's own, and they come in order.
+  claim before add_note(_, sung, step, _, _, _) {
+    sung == arranged[singer] and step == add_note.calls.size
+  }
+
+  claim add_note.calls.size == song.length
+
   part = arranged[singer]
   is_starter = singer == parts.find_starter(arranged)
   var intents = List<Intent>()
@@ -104,6 +111,11 @@ fn add_note(
   persistence: F64,
   gain: F64,
 ) {
+  // Apart from the slide of an escape, the singer aims at exactly the part's note.
+  claim if part.escape != step {
+    every at in (old intents).size..intents.size { intents[at].pitch == F64(part.pitches[step]) }
+  }
+
   (loudness, openness) = expression(step)
   is_last = step == song.length - 1
   ends_phrase = is_last or song.notes[step + 1].breath is not :no_breath

@@ -31,6 +31,53 @@ test "an escape reaches for the ceiling, and slides down to its landing" (seed: 
   for tenth in 1..path.size { expect 0.0 <= path[tenth - 1] - path[tenth] < 4.0 }
 }
 
+test "an escape slides down from the ceiling at each of the five places" (seed: Int) {
+  for (ceiling, step) in [(59, 0), (61, 2), (64, 4), (66, 10), (71, song.leap)] {
+    arranged = harmony.arrange([guests.Guest { name: "Ann", ceiling, voice: :alto }], 60)
+    var rng = random.new(seed)
+    intents = plan(arranged, 0, edit rng)
+    seconds = song.notes[step].seconds
+    path =
+      List.filled_by(41, fiftieth => at(intents, step, 0.02 * F64(fiftieth + 3) * seconds).pitch)
+    expect path[0] == F64(ceiling) and path[40] == F64(arranged[0].pitches[step])
+    for moment in 1..path.size { expect 0.0 <= path[moment - 1] - path[moment] < 3.0 }
+  }
+}
+
+// Five of the six give up at the leap, and the one who starts is neither first nor last.
+const six: List<Part> = harmony.arrange(
+  ["Bea:A4", "Ted:G4", "Bo:D5", "Mia:B4", "Sam:A4", "Ada:Bb4"].map(text => guests.parse(text)),
+  60,
+)
+
+fn plans_of_six(seed: Int) -> List<List<Intent>> {
+  var rng = random.new(seed)
+  List.filled_by(six.size, singer => plan(six, singer, edit rng))
+}
+
+test "the starter is the highest voice, wherever they stand" (seed: Int) {
+  expect plans_of_six(seed).map(intents => at(intents, 0, 0.3).loudness > 0.0)
+    == [false, false, true, false, false, false]
+}
+
+test "whoever is left on the tune sings out, though they didn't in the unison" (seed: Int) {
+  plans = plans_of_six(seed)
+  for singer in [0, 1, 3, 4, 5] {
+    expect at(plans[2], 8, 0.5).loudness.is_near(at(plans[singer], 8, 0.5).loudness, 0.02)
+    expect at(plans[2], song.leap, 1.5).loudness > 1.5 * at(plans[singer], song.leap, 1.5).loudness
+  }
+}
+
+test "the leap is the loudest note, and the most open" (seed: Int) {
+  intents = plan_of(0, seed)
+  leap = at(intents, song.leap, 1.5)
+  for step, note in song.notes {
+    if step == song.leap or step == song.leap + 1 { continue }
+    middle = at(intents, step, 0.5 * note.seconds)
+    expect middle.loudness < 0.9 * leap.loudness and middle.openness < 0.9 * leap.openness
+  }
+}
+
 test "every plan fills the recording, and begins and ends in silence" (seed: Int) {
   intents = plan_of(0, seed)
   expect intents.size == frame_count

@@ -61,3 +61,35 @@ test "every note of a part is reached, and nothing jumps" (
     expect frames[at].air.is_near(frames[at - 1].air, 0.02)
   }
 }
+
+// The others are there to change how this guest sings: they may come in late, or sing out.
+test "any guest in any party reaches their notes, and moves smoothly" (
+  guest: Guest,
+  others: guests.Invitations,
+  opening: Opening,
+  seed: Int,
+) {
+  var rng = random.new(seed)
+  arranged = harmony.arrange(guests.invite(seed, others) + [guest], opening)
+  frames = perform(phrasing.plan(arranged, others, edit rng), guest.ceiling, edit rng)
+  for step, note in song.notes {
+    frame = frames[curves.frame_at(song.onset(step) + 0.88 * note.seconds)]
+    expect frame.pitch.is_near(F64(arranged[others].pitches[step]), 0.9) and frame.loudness > 0.05
+  }
+
+  // Someone who sings out is up to 2.2 times as loud, and their attack is steeper to match.
+  for at in 1..frames.size {
+    expect frames[at].pitch.is_near(frames[at - 1].pitch, 0.8)
+    expect frames[at].loudness.is_near(frames[at - 1].loudness, 2.2 * 0.05)
+    expect frames[at].openness.is_near(frames[at - 1].openness, 0.05)
+    expect frames[at].strain.is_near(frames[at - 1].strain, 0.25)
+  }
+}
+
+test "the mouth opens to the vowel that's meant" (seed: Int) {
+  for openness in [0.0, 0.5, 1.0] {
+    var rng = random.new(seed)
+    intents = List.filled(curves.frame_rate, Intent { pitch: 60.0, loudness: 1.0, openness })
+    expect perform(intents, 69, edit rng)[curves.frame_rate / 2].openness.is_near(openness, 0.01)
+  }
+}
