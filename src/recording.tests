@@ -84,6 +84,49 @@ test "at the leap there's a breath, and then every part can be heard" {
   }
 }
 
+// Adds the voices up one at a time, with no groups, and leaves the level as it comes.
+fn plain_mix(arranged: [Part], seed: Int) -> List<Stereo> {
+  var mix = List<Stereo>()
+  for at in 0..arranged.size {
+    samples = sing(arranged, at, seed)
+    mix.grow_to(samples.size, Stereo {})
+    angle = pi / 4.0 * position(at, arranged.size)
+    left = (angle.cos() - angle.sin()) / 2.0.sqrt()
+    right = (angle.cos() + angle.sin()) / 2.0.sqrt()
+    for moment, edit pair in mix {
+      pair.left += left * samples[moment]
+      pair.right += right * samples[moment]
+    }
+  }
+
+  room.add_echoes(edit mix)
+  mix
+}
+
+// There are more guests than groups, so that some of them share one.
+test "a recording is every guest once, each in their place, in the room" {
+  set_time_limit(120s)
+  arranged = harmony.arrange(guests.invite(4, groups + 1), 61)
+  (mix, plain) = (record(arranged, 7), plain_mix(arranged, 7))
+  gain = 0.6 / max(peak(plain.map(pair => pair.left)), peak(plain.map(pair => pair.right)))
+  expect mix.size == plain.size
+  expect peak(List.filled_by(mix.size, at => mix[at].left - gain * plain[at].left)) < 1e-9
+  expect peak(List.filled_by(mix.size, at => mix[at].right - gain * plain[at].right)) < 1e-9
+}
+
+test "two guests who are alike still sing as two people, and a seed changes both" {
+  set_time_limit(120s)
+  arranged = arrange(55, ["Bo:D5", "Ann:A4", "Ann:A4"])
+  takes = [(1, 1), (2, 1), (1, 2)].map(((at, seed)) => {
+    copy excerpt(sing(arranged, at, seed), song.leap, 0.0, 3.0)
+  })
+
+  for other in takes[1..] {
+    difference = List.filled_by(other.size, at => other[at] - takes[0][at])
+    expect level(difference) > level(other)
+  }
+}
+
 test "a recording has no clicks, doesn't clip, and begins and ends in silence" {
   set_time_limit(120s)
   mix = record(arrange(each(36, 62, 96), ["Abe:C3", "Bea:A4", "Mia:C7"]), 2)

@@ -36,6 +36,19 @@ test "an ah is strong near 700 Hz, where an oo is weak" {
   expect open > 3.0 * closed
 }
 
+// Returns the frequency at the center of a low note's power.
+fn center_of(samples: [F64]) -> F64 {
+  harmonics = List.filled_by(20, at => 110.0 * F64(at + 1))
+  harmonics.sum(hertz => hertz * level_at(samples, hertz).powi(2))
+    / harmonics.sum(hertz => level_at(samples, hertz).powi(2))
+}
+
+test "on the same note, each kind of voice is brighter than the one below it" {
+  open = Frame { ..easy, pitch: 45.0, openness: 1.0 }
+  centers = Voice.all.map(voice => center_of(steady(open, voice)))
+  for at in 1..centers.size { expect centers[at] > centers[at - 1] }
+}
+
 test "strain takes the body out of a note" {
   open = Frame { ..easy, openness: 1.0 }
   thin = Frame { ..open, strain: 1.0 }
