@@ -5,6 +5,11 @@ test "a guest has a name, a ceiling and perhaps a voice" {
   expect parse("Mia:C7") == Guest { name: "Mia", ceiling: 96, voice: :treble }
 }
 
+test "a voice that's left out is guessed from the ceiling" {
+  expect ["F4", "F#4", "Ab4", "A4", "C5", "C#5"].map(ceiling => parse("Ann:{ceiling}").voice)
+    == [:bass, :tenor, :tenor, :alto, :alto, :treble]
+}
+
 test "a mistake in a guest is named" {
   expect parse(each("", "Ann", "Ann:A4:alto:loud")) fails :shape
   expect parse(each(":A4", " :A4", "A\nnn:A4")) fails :name
@@ -26,6 +31,11 @@ test "five guests have an uncle and every kind of voice" (seed: Int) {
   party = invite(seed, 5)
   expect party[0].name.starts_with("Uncle")
   expect Voice.all.all(voice => party.any(guest => guest.voice == voice))
+}
+
+test "invited ceilings are from F4 to Eb5, and nobody's is above the uncle's" (seed: Int) {
+  party = invite(seed, 25)
+  expect party.all(guest => 65 <= guest.ceiling <= party[0].ceiling <= 75)
 }
 
 test "different seeds invite different parties" { expect invite(1, 8) != invite(2, 8) }

@@ -1,6 +1,6 @@
 // These tests run the real main on a simulated machine.
-import server/scenarios { CommandResult, read_file_bytes, run_command }
-import ./listening { excerpt, heard_pitch, level, level_around, play }
+import server/scenarios { CommandResult, read_file_bytes, run_command, write_file }
+import ./listening { excerpt, heard_pitch, level, level_around, peak, play, treble }
 import ./song
 
 fn with_tool(scene: fn()) { scenarios.run(main, autostart: false, scene) }
@@ -80,6 +80,65 @@ test "each landing in the printout is heard in the saved file, where it says" wi
       expect share_of(excerpt(sound, step, 1.2, 0.6), name) > 0.3
     }
   })
+}
+
+test "with no options, a unison of eight falls open at the leap" with scenarios {
+  set_time_limit(120s)
+  with_tool(() => {
+    printout = run_command("").stdout
+    expect printout.starts_with("Uncle Rufus starts the song on B3, and 7 guests politely join in.")
+    expect printout.contains("Uncle Rufus (ceiling B4) is still up there, alone, at the end.")
+
+    sound = play_saved("too-high.wav")
+    unison = excerpt(sound, 0, 1.3, 0.6)
+    chord = excerpt(sound, song.leap, 2.0, 0.8)
+    expect share_of(unison, "B3") > 0.3 and share_of(chord, "B4") > 0.2
+
+    // The chord is E major. Nobody is left on a ceiling, or on a note that they slid through.
+    for name in ["E3", "Ab3", "E4"] {
+      expect share_of(unison, name) < 0.01 and share_of(chord, name) > 0.05
+    }
+
+    for name in ["C#4", "D4", "F#4", "G4", "A4"] { expect share_of(chord, name) < 0.03 }
+    expect peak(treble(sound)) < 0.001
+  })
+}
+
+test "the same options give the same file, in place of any old one" with scenarios {
+  set_time_limit(120s)
+  with_tool(() => {
+    write_file("again.wav", List.filled(8_000_000, u8(7)))
+    printouts = ["", "-o again.wav", "--seed 2 -o other.wav"].map(options => {
+      ran = run_command("-g Mia:C6 {options}")
+      copy ran.stdout.cut_text("Saved").0
+    })
+
+    expect read_file_bytes("again.wav") == read_file_bytes("too-high.wav")
+
+    // With named guests, a seed changes only the quirks of their voices.
+    expect printouts[2] == printouts[0]
+    expect play_saved("other.wav") != play_saved("too-high.wav")
+  })
+}
+
+test "the named guests come first, and then the seed's, whatever the opening" (
+  seed: Int,
+  count: guests.Invitations,
+  opening: Opening,
+) {
+  options = Options {
+    start: pitch.name(opening),
+    guest: ["Bo:D5", "Ann:A4"],
+    invite: count,
+    seed,
+    out: none,
+  }
+
+  party = gather_party(options)
+  expect party == [guests.parse("Bo:D5"), guests.parse("Ann:A4")] + guests.invite(seed, count)
+  expect choose_opening(options.start, party) == opening
+  expect gather_party(Options { ..options, invite: none }) == party[..2]
+  expect gather_party(Options { ..options, guest: [], invite: none }) == guests.invite(seed, 8)
 }
 
 test "the seed can invite company for a named guest" with scenarios {

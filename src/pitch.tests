@@ -8,6 +8,11 @@ test "names follow scientific pitch notation" {
   expect name(70) == "Bb4"
 }
 
+test "each black key is printed in one way" {
+  expect ["Db4", "D#4", "Gb4", "G#4", "A#4"].filter_map(text => parse(text)).map(key => name(key))
+    == ["C#4", "Eb4", "F#4", "Ab4", "Bb4"]
+}
+
 test "every name from C0 up reads back" {
   pitch = each(12..128)
   expect parse(name(pitch)) == pitch
