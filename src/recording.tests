@@ -137,6 +137,18 @@ test "a recording has no clicks, doesn't clip, and begins and ends in silence" {
   }
 }
 
+test "no guest clicks, whatever their voice, the opening and the seed" (
+  guest: guests.Guest,
+  opening: Opening,
+  seed: Int,
+) {
+  set_time_limit(120s)
+
+  // Alone and with no room, there's nothing to hide a click behind.
+  samples = sing(harmony.arrange([guest], opening), 0, seed)
+  expect peak(treble(samples)) < 0.001 * peak(samples) / peak_level
+}
+
 test "everyone has a place of their own in front of the listener" {
   size = each(1, 2, 3, 8, 25)
   places = List.filled_by(size, at => position(at, size))
