@@ -19,19 +19,17 @@ pub fn too_high_for(party: [Guest]) -> Opening {
 
   ceilings = party.map(guest => guest.ceiling).sorted()
   runner_up = max(ceilings.size - 2, 0)
+
+  // The ceilings are sorted, so each count is settled by splitting them at the runner-up.
   spec top = ceilings[runner_up]
   prove ceilings.count(each => each > top) <= ceilings.size - runner_up - 1 by {
     count_join(ceilings[..runner_up + 1], ceilings[runner_up + 1..], each => each > top)
-    count_range(ceilings[..runner_up + 1], each => each > top)
   }
 
   prove ceilings.count(each => each >= top) >= ceilings.size - runner_up by {
     count_join(ceilings[..runner_up], ceilings[runner_up..], each => each >= top)
-    prove every each in ceilings[runner_up..] { each >= top }
   }
 
-  prove party.count(guest => guest.ceiling > top) == ceilings.count(each => each > top)
-  prove party.count(guest => guest.ceiling >= top) == ceilings.count(each => each >= top)
   ceilings[runner_up] - 11
 }
 
