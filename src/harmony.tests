@@ -50,6 +50,14 @@ test "the harmony gets richer as the start rises" (seed: Int) {
   expect richness[0] < richness[1] < richness[2] < richness[3]
 }
 
+test "once nobody is on the tune, the top voice echoes most of it in a lower octave" {
+  party = guests.invite(each(1..=10), 8)
+  arranged = arrange(party, 77)
+  top = arranged.max_by(part => part.guest.ceiling) else panic("there are eight guests")
+  steps = List.filled_by(song.length, step => step)
+  expect steps.count(step => (song.tune(77, step) - top.pitches[step]) % 12 == 0) > song.length / 2
+}
+
 test "any party can be arranged from any start" (party: List<Guest>, opening: Opening) {
   expect arrange(party, opening).map(part => part.guest) == party
 }

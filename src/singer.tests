@@ -31,6 +31,21 @@ test "nearing the ceiling, the voice thins and wavers" (seed: Int) {
   expect unsteadiness(high) > 1.3 * unsteadiness(easy)
 }
 
+// Returns how much the vibrato's dips differ from each other. Each fifth of a second has one.
+fn unevenness(frames: [Frame]) -> F64 {
+  dips = frames.chunks(curves.frame_rate / 5).map(piece => {
+    piece.min_by(frame => frame.pitch) else panic("a chunk isn't empty")
+  })
+
+  unsteadiness(dips)
+}
+
+test "at the ceiling, the waver is uneven, and not just a wider vibrato" {
+  easy = List.filled_by(20, seed => unevenness(hold(60.0, seed))).sum()
+  high = List.filled_by(20, seed => unevenness(hold(69.0, seed))).sum()
+  expect high > 2.0 * easy
+}
+
 test "the strain grows with each semitone toward the ceiling" (seed: Int) {
   strains = [65.0, 66.0, 67.0, 68.0, 69.0].map(note => mean(hold(note, seed), each => each.strain))
   expect strains[0] == 0.0 and strains[4] == 1.0
