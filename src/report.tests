@@ -28,6 +28,14 @@ test "the last line says who is left" {
     .ends_with("Still on the tune at the end: Bo (ceiling D5), Mia (ceiling C5).")
 }
 
+test "a starter who can't reach the opening note isn't said to start on it" {
+  expect tell_of(72, ["Abe:F4", "Ann:A4"]).lines()[0]
+    == "Ann tries to start the song on C5 but only reaches A4, and one guest politely joins in."
+  expect tell_of(70, ["Ann:A4"]).lines()[0]
+    == "Ann tries to start the song on Bb4 but only reaches A4, and nobody joins in."
+  expect tell_of(69, ["Ann:A4"]).lines()[0] == "Ann starts the song on A4, and nobody joins in."
+}
+
 test "each guest is listed once, where their notes leave the tune" (seed: Int, opening: Opening) {
   arranged = harmony.arrange(guests.invite(seed, 8), opening)
   printout = tell(arranged)
