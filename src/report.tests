@@ -1,5 +1,8 @@
+import random
+import ./curves
 import ./guests { Guest }
 import ./harmony
+import ./phrasing
 
 fn tell_of(opening: Opening, party: [Str]) -> Text {
   tell(harmony.arrange(party.map(guest => guests.parse(guest)), opening))
@@ -135,4 +138,42 @@ test "the largest invited party's printout agrees with the model, from every sta
 test "guests who have the same name and ceiling are each listed" {
   twin = guests.parse("Ann:A4")
   check_against_model([twin, guests.parse("Bo:D5"), twin], each(57, 58, 63, 70))
+}
+
+// Returns the note that a line leaves its guest on, which is the last that it names. A ceiling is
+// in parentheses, and doesn't count.
+fn last_note_in(line: Str) -> pitch.Pitch? {
+  notes = line.words().filter_map(word => pitch.parse(word.trim_suffix(",").trim_suffix(".")))
+  copy notes.last()
+}
+
+// This goes by what the voices do, and not by the parts, which leave out the reach of an escape.
+test "whatever note the printout leaves a guest on, their voice holds it there" (
+  seed: Int,
+  others: guests.Invitations,
+  ceiling: pitch.Ceiling,
+  opening: Opening,
+) {
+  party = guests.invite(seed, others) + [Guest { name: "Zed", ceiling, voice: :alto }]
+  arranged = harmony.arrange(party, opening)
+  printout = tell(arranged)
+  lines = printout.lines()
+  var rng = random.new(seed)
+  for singer, part in arranged {
+    intents = phrasing.plan(arranged, singer, edit rng)
+
+    // Only the guest who's named in the first line is heard at first, and on that line's note.
+    first = intents[curves.frame_at(song.onset(0) + 0.2)]
+    expect (first.loudness > 0.0) == lines[0].starts_with("{part.guest.name} ")
+    if first.loudness > 0.0 {
+      expect last_note_in(lines[0]) is some(note) and first.pitch == F64(note)
+    }
+
+    for line in lines {
+      if not line.starts_with("  {part.guest.name} ") { continue }
+      step = part.escape else panic("only those who give up are listed")
+      landed = intents[curves.frame_at(song.onset(step) + 0.85 * song.notes[step].seconds)]
+      expect last_note_in(line) is some(note) and landed.pitch == F64(note)
+    }
+  }
 }
