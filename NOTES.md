@@ -19,8 +19,7 @@
 
 ## Other rules that a user would notice
 - The guest with the highest ceiling starts the song, and sings its first moment alone. If the
-  opening note is too high even for them, they only reach their ceiling. The printout still says
-  that they start on that note, and then that they give up on it.
+  opening note is too high even for them, they only reach their ceiling, and the printout says so.
 - A guest only gives up on a note that's the highest yet, so there are five places for it: the first
   note, "birth-" and "to" in line 1, "to" in line 2, and the leap.
 - The chords are chosen to hold every note of the tune, so line 3 goes I, vi, iii, IV. Each has a

@@ -11,10 +11,7 @@ pub fn tell(arranged: [Part]) -> Text {
     others => "{others} guests politely join in"
   }
 
-  var lines: List<Text> = [
-    "{starter.guest.name} starts the song on {pitch.name(starter.opening)}, and {company}.",
-  ]
-
+  var lines: List<Text> = ["{beginning(starter)}, and {company}."]
   for step in 0..song.length {
     leavers = leavers_at(arranged, step)
     if not leavers.is_empty() { lines.push(place(starter.opening, step)) }
@@ -49,6 +46,12 @@ fn holdouts_of(arranged: [Part]) -> List<Part> {
   claim result == arranged.filter(part => sings_tune_before(part, song.length))
 
   arranged.filter(part => part.escape is none)
+}
+
+fn beginning(starter: Part) -> Text {
+  (guest, opening) = (starter.guest, pitch.name(starter.opening))
+  if starter.is_on_tune(0) { return "{guest.name} starts the song on {opening}" }
+  "{guest.name} tries to start the song on {opening} but only reaches {pitch.name(guest.ceiling)}"
 }
 
 fn who(part: Part) -> Text {

@@ -119,7 +119,13 @@ fn check_against_model(party: [Guest], opening: Opening) {
 
   highest = party.filter(guest => party.all(other => other.ceiling <= guest.ceiling))
   expect highest.any(guest => {
-    printout == "{guest.name} starts the song on {pitch.name(opening)}, and {company}.\n{rest}"
+    start = if opening <= guest.ceiling {
+      "starts the song on {pitch.name(opening)}"
+    } else {
+      "tries to start the song on {pitch.name(opening)} but only reaches {pitch.name(guest.ceiling)}"
+    }
+
+    printout == "{guest.name} {start}, and {company}.\n{rest}"
   })
 }
 
