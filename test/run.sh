@@ -22,6 +22,11 @@ if taskset -c 0 true 2> /dev/null; then
   cmp too-high.wav one-core.wav
 fi
 
+# Sound that's sent to standard output is just the sound, and the story is still told.
+"$PROGRAM" -o /dev/stdout 2> aside.txt | cat > piped.wav
+cmp too-high.wav piped.wav
+grep -q 'at the great leap' aside.txt
+
 # The largest party that a seed can invite.
 "$PROGRAM" --start E3 --invite 25 -o low.wav > low.txt
 grep -q 'plain unison throughout' low.txt
