@@ -22,10 +22,25 @@ if taskset -c 0 true 2> /dev/null; then
   cmp too-high.wav one-core.wav
 fi
 
-# Sound that's sent to standard output is just the sound, and the story is still told.
-"$PROGRAM" -o /dev/stdout 2> aside.txt | cat > piped.wav
-cmp too-high.wav piped.wav
-grep -q 'at the great leap' aside.txt
+# Wherever the sound goes, it's just the sound, and the whole story is told once, somewhere else.
+"$PROGRAM" -n 1 -o solo.wav > solo.txt
+grep -v '^Saved ' solo.txt > story.txt
+check() { cmp solo.wav "$1" && grep -v '^Saved ' "$2" | cmp story.txt -; }
+
+for out in /dev/stdout /dev/fd/1; do
+  "$PROGRAM" -n 1 -o "$out" 2> told.txt | cat > sound.wav
+  check sound.wav told.txt
+  "$PROGRAM" -n 1 -o "$out" 2> told.txt > sound.wav
+  check sound.wav told.txt
+done
+
+"$PROGRAM" -n 1 -o sound.wav 2> told.txt > sound.wav
+check sound.wav told.txt
+"$PROGRAM" -n 1 -o /dev/stderr 2> sound.wav > told.txt
+check sound.wav told.txt
+"$PROGRAM" -n 1 -o sound.wav 2> errors.txt > told.txt
+check sound.wav told.txt
+[ ! -s errors.txt ]
 
 # The largest party that a seed can invite.
 "$PROGRAM" --start E3 --invite 25 -o low.wav > low.txt
