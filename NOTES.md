@@ -31,4 +31,5 @@
 - The same options give the same file. Its peak level is always the same, and it replaces any file
   of that name.
 - Either sharps or flats can be typed, but the black keys are printed as C#, Eb, F#, Ab and Bb.
-- The exit code is 2 for a mistake in the options, and 1 if the file can't be saved.
+- The exit code is 2 for a mistake in the options, and 1 if the file can't be saved. A named pipe
+  can't be saved to.

@@ -53,6 +53,16 @@ fn choose_opening(start: Text?, party: [Guest]) -> Opening {
   fail cli.invalid("too-high", "--start is a note from C2 to C7, such as C4, F#3 or Bb3")
 }
 
+// If the path can't be looked at, it's for the save to say why.
+fn is_standard_output(path: Path) -> Bool {
+  io.is_same_file(path, "/dev/stdout") catch _ { false }
+}
+
+// While the sound has standard output, the words go aside, to standard error.
+fn say(text: Str, is_aside: Bool) {
+  if is_aside { io.print_error(text) } else { Console.print(text) }
+}
+
 spec fn is_the_arrangement(given: [Part]) -> Bool {
   any harmony.arrange(_, _) returned arranged { given == arranged }
 }
@@ -70,7 +80,7 @@ fn main() -> u8 {
   claim before report.tell(told) { is_the_arrangement(told) }
 
   // What's saved is that recording, and it plays at the rate that the voices were rendered for.
-  claim never uses files except [io.save]
+  claim never uses files except [io.save, io.is_same_file]
   claim before io.save(_, bytes, _) {
     any recording.record(_, _) returned mix {
       any wav.encode(encoded, rate) returned file {
@@ -81,8 +91,11 @@ fn main() -> u8 {
 
   // Nothing is told of a song that wasn't saved.
   claim before Console.print(_) { io.save returned _ }
+  claim before io.print_error(_) { io.save returned _ }
   claim if result == 0 {
-    any report.tell(_) returned story { Console.print(story) called }
+    any report.tell(_) returned story {
+      Console.print(story) called or io.print_error(story) called
+    }
   }
 
   options = cli.read<Options>("too-high") catch e { return cli.report(e) }
@@ -91,8 +104,9 @@ fn main() -> u8 {
   arranged = harmony.arrange(party, opening)
   sound = wav.encode(recording.record(arranged, options.seed), voice.sample_rate)
   path: Path = if options.out is some(file) { file.path() } else { "too-high.wav" }
+  is_aside = is_standard_output(path)
   io.save(path, sound) catch e { return io.report(1, "too-high: couldn't save {e}") }
-  Console.print(report.tell(arranged))
-  Console.print("Saved {options.out?.text() else "too-high.wav"}.")
+  say(report.tell(arranged), is_aside)
+  say("Saved {options.out?.text() else "too-high.wav"}.", is_aside)
   0
 }
