@@ -13,6 +13,7 @@ test "a voice that's left out is guessed from the ceiling" {
 test "a mistake in a guest is named" {
   expect parse(each("", "Ann", "Ann:A4:alto:loud")) fails :shape
   expect parse(each(":A4", " :A4", "A\nnn:A4")) fails :name
+  expect parse(each("\u{a0}:A4", "\u{3000}:A4", "\u{200b}:A4")) fails :name
   expect parse(each("Ann:", "Ann:high", "Ann:B2", "Ann:C#7")) fails :ceiling
   expect parse(each("Ann:A4:", "Ann:A4:kazoo")) fails :voice
 }
