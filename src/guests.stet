@@ -19,7 +19,7 @@ pub fn parse(text: Str) -> Guest {
   fields = text.split(':').map(field => field.trim())
   if not 2 <= fields.size <= 3 { fail Problem.shape }
   name = fields[0]
-  if name.is_empty() or name.char_list().any(c => c.is_unsafe_to_print()) { fail Problem.name }
+  if name.is_blank() or name.char_list().any(c => c.is_unsafe_to_print()) { fail Problem.name }
   note = pitch.parse(fields[1]) else fail Problem.ceiling
   ceiling = Ceiling.of(note) else fail Problem.ceiling
   if fields.size == 2 { return Guest { name, ceiling, voice: likely_voice(ceiling) } }
