@@ -141,3 +141,9 @@ pub proof fn a_landing_is_consonant(part: Part) {
     (song.tune(part.opening, step) - part.pitches[step]) % 12 is 0 | 3 | 4 | 5 | 7 | 8 | 9
   }
 }
+
+// No two guests are ever a semitone apart, in any octave, which is the harshest of clashes.
+pub proof fn no_two_parts_grate(one: Part, other: Part, step: Step) {
+  require one.opening == other.opening
+  claim (one.pitches[step] - other.pitches[step]).floor_mod(12) != 1
+}

@@ -116,6 +116,10 @@ fn add_note(
     every at in (old intents).size..intents.size { intents[at].pitch == F64(part.pitches[step]) }
   }
 
+  // The note fills the time until its end, and leaves what came before it alone.
+  claim intents.size == max((old intents).size, curves.frame_at(end))
+  claim every at in 0..(old intents).size { identical(intents[at], (old intents)[at]) }
+
   (loudness, openness) = expression(step)
   is_last = step == song.length - 1
   ends_phrase = is_last or song.notes[step + 1].breath is not :no_breath

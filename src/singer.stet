@@ -20,6 +20,9 @@ pub fn perform(intents: [Intent], ceiling: Ceiling, edit rng: random.Rng) -> Lis
   claim every frame in result { frame.pitch <= F64(ceiling) }
   claim result.size == intents.size
 
+  // The throat strains against this very ceiling, and not just one that's no higher.
+  claim before Throat.follow(_, _, limit, _) { limit == ceiling }
+
   first = intents.first() else return []
   var throat = Throat.new(first.pitch, edit rng), frames = List<Frame>()
   for intent in intents { frames.push(throat.follow(intent, ceiling, edit rng)) }
