@@ -6,7 +6,18 @@
 - **Does a waver count as singing above the ceiling?** Yes. A note that's right at the ceiling is
   still sung, but it wavers underneath, and so it's a little flat.
 - **What is "richer"?** More guests on lower parts at every point of the song, and so, as a
-  tendency, more different notes in each chord.
+  tendency, more different notes in each chord. That tendency levels off once everyone gives up in
+  the first line, and one semitone higher can then lose about a sixth of the different notes. Should
+  it never fall?
+- **Does a voice have a floor?** No. "Comfortable" is read as 4 to 24 semitones under the ceiling,
+  whatever the kind of voice. So with `--seed 169`, Little Mia, a treble, lands on C3, under her
+  grandfather, and a guest whose ceiling is C3 can land on F#1. A floor for each kind of voice would
+  be more lifelike, but would change the chords.
+- **Must two guests always make a chord?** No. They're in bare octaves for about a sixth of their
+  notes after an escape, and two with the same ceiling can share a note. A lower part may also jump
+  by more than an octave, mostly in a large party. Ruling these out would change the chords too.
+- **May the seed invite someone who's already named?** Yes, so `-g Mom:Ab4 -n 8` has two Moms, and
+  the printout can't tell them apart. The seed could skip that name instead.
 
 ## Rules that must always hold
 1. Nobody ever sings above their ceiling, not even in a slide or a waver.
