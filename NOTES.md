@@ -1,30 +1,22 @@
 # Notes
 
 ## Open questions about the spec
-- **Does "unison" allow octaves?** It's read strictly. Everyone on the tune sings the very same
-  pitch, men included, so a ceiling can be compared directly with the opening note.
-- **Does a waver count as singing above the ceiling?** Yes. A note that's right at the ceiling is
-  still sung, but it wavers underneath, and so it's a little flat.
-- **What is "richer"?** More guests on lower parts at every point of the song, and so, as a
-  tendency, more different notes in each chord. That tendency levels off once everyone gives up in
-  the first line, and one semitone higher can then lose about a sixth of the different notes. Should
-  it never fall?
 - **Does a voice have a floor?** No. "Comfortable" is read as 4 to 24 semitones under the ceiling,
   whatever the kind of voice. So with `--seed 169`, Little Mia, a treble, lands on C3, under her
   grandfather, and a guest whose ceiling is C3 can land on F#1. A floor for each kind of voice would
   be more lifelike, but would change the chords.
-- **Must two guests always make a chord?** No. They're in bare octaves for about a sixth of their
-  notes after an escape, and two with the same ceiling can share a note. A lower part may also jump
-  by more than an octave, mostly in a large party. Ruling these out would change the chords too.
 - **May the seed invite someone who's already named?** Yes, so `-g Mom:Ab4 -n 8` has two Moms, and
   the printout can't tell them apart. The seed could skip that name instead.
 
 ## Rules that must always hold
-1. Nobody ever sings above their ceiling, not even in a slide or a waver.
-2. A start that's low enough for everyone gives plain unison throughout.
+1. Nobody ever sings above their ceiling, not even in a slide or a waver. A note that's right at the
+   ceiling is still sung, but it wavers underneath, and so it's a little flat.
+2. A start that's low enough for everyone gives plain unison throughout. Unison is strict: everyone
+   on the tune sings the very same pitch, men included, with no octaves.
 3. Every escape lands on a comfortable note in the chord of the moment, and the singer stays on a
    lower part from then on.
-4. Starting higher never makes anyone give up later.
+4. Starting higher never makes anyone give up later. That's what "richer" means: more guests on
+   lower parts. The number of different notes in a chord only tends to rise, and may fall.
 5. The voices sound like breathing people, with no clicks and no harshness.
 6. The printout tells the truth about who gave up where.
 
@@ -35,6 +27,7 @@
   note, "birth-" and "to" in line 1, "to" in line 2, and the leap.
 - The chords are chosen to hold every note of the tune, so line 3 goes I, vi, iii, IV. Each has a
   seventh or a ninth, which a voice may add once the triad is covered.
+- Guests may be in bare octaves or share a note, and a lower part may jump by more than an octave.
 - Once nobody is on the tune, the top voice may echo bits of it in a lower octave, as chord notes.
 - Whoever is left on the tune sings out, so that the chord doesn't bury them.
 - A seed's first guest is always an uncle. Who it invites doesn't depend on the opening note, and a
