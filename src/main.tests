@@ -148,6 +148,22 @@ test "the seed can invite company for a named guest" with scenarios {
   })
 }
 
+test "the seed passes over a guest who's been named, and takes the next" with scenarios {
+  set_time_limit(120s)
+  with_tool(() => {
+    expect run_command("-s F#3 -g Mom:D5 -n 8") == CommandResult {
+      stdout: """
+        Mom starts the song on F#3, and 8 guests politely join in.
+        Line 3, at the great leap to F#4:
+          Grandpa Luis (ceiling F4) gives up and slides down to B2.
+        Still on the tune at the end: Mom (ceiling D5), Uncle Rufus (ceiling B4), Grandma Rose (ceiling A4), Cousin Wren (ceiling A4), Cousin Sam (ceiling Ab4), Old Henrik (ceiling G4), Cousin Ada (ceiling Bb4), Cousin Joel (ceiling Ab4).
+        Saved too-high.wav.
+
+        """,
+    }
+  })
+}
+
 test "a mistake in the options is explained" with scenarios {
   with_tool(() => {
     expect is_refused("--start H4", "--start is a note from C2 to C7")

@@ -47,4 +47,12 @@ check sound.wav told.txt
 grep -q 'plain unison throughout' low.txt
 [ "$(wc -c < low.wav)" = "$(wc -c < too-high.wav)" ]
 
+# If the address book runs out, everyone who's left is invited.
+"$PROGRAM" -s C3 -g 'uncle rufus:E5' -n 25 > everyone.txt
+cmp everyone.txt - << 'END'
+uncle rufus starts the song on C3, and 24 guests politely join in.
+Nobody gives up. It's plain unison throughout.
+Saved too-high.wav.
+END
+
 "$PROGRAM" --help | grep -q usage
