@@ -29,6 +29,17 @@ Options is cli.Cli {
 }
 
 fn gather_party(options: Options) -> List<Guest> {
+  // The named guests come first, and nobody after them is a namesake of one.
+  claim if succeeds {
+    result.size >= options.guest.size
+      and (every at, text in options.guest { result[at] == guests.parse(text) })
+      and every invited in result[options.guest.size..] {
+        every named in result[..options.guest.size] {
+          not invited.name.equals_no_case_ascii(named.name)
+        }
+      }
+  }
+
   var party = List<Guest>()
   for text in options.guest {
     guest = guests.parse(text) catch problem {

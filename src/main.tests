@@ -141,6 +141,38 @@ test "the named guests come first, and then the seed's, whatever the opening" (
   expect gather_party(Options { ..options, guest: [], invite: none }) == guests.invite(seed, 8)
 }
 
+// Ways to type a name from the address book. The last two make it someone else's.
+type Spelling = exact | upper | lower | padded | shorter | longer
+type Entry = Int where 0 <= it < 25
+
+table spell(spelling: Spelling, name: Str) -> Text {
+  :exact   | _ => name
+  :upper   | _ => name.upper_ascii()
+  :lower   | _ => name.lower_ascii()
+  :padded  | _ => " {name} "
+  :shorter | _ => name[..name.size - 1]
+  :longer  | _ => "{name} Jr."
+}
+
+test "the seed's guests come in their usual order, without those who were named" (
+  seed: Int,
+  count: guests.Invitations,
+  typed: List<(Entry, Spelling)>,
+) {
+  if typed.is_empty() { return }
+  everyone = gather_party(Options { start: none, guest: [], invite: 25, seed, out: none })
+  named = typed.map(((entry, spelling)) => "{spell(spelling, everyone[entry].name)}:C5")
+
+  var expected = named.map(text => guests.parse(text))
+  for at, guest in everyone {
+    is_there = typed.any(((entry, spelling)) => entry == at and spelling is not :shorter | :longer)
+    if not is_there and expected.size < named.size + count { expected.push(guest) }
+  }
+
+  expect gather_party(Options { start: none, guest: named, invite: count, seed, out: none })
+    == expected
+}
+
 test "the seed can invite company for a named guest" with scenarios {
   with_tool(() => {
     expect run_command("-g Mia:C6 --invite 1 --seed 3 -s C3").stdout
