@@ -5,8 +5,6 @@
   whatever the kind of voice. So with `--seed 169`, Little Mia, a treble, lands on C3, under her
   grandfather, and a guest whose ceiling is C3 can land on F#1. A floor for each kind of voice would
   be more lifelike, but would change the chords.
-- **May the seed invite someone who's already named?** Yes, so `-g Mom:Ab4 -n 8` has two Moms, and
-  the printout can't tell them apart. The seed could skip that name instead.
 
 ## Rules that must always hold
 1. Nobody ever sings above their ceiling, not even in a slide or a waver. A note that's right at the
@@ -19,6 +17,7 @@
    lower parts. The number of different notes in a chord only tends to rise, and may fall.
 5. The voices sound like breathing people, with no clicks and no harshness.
 6. The printout tells the truth about who gave up where.
+7. The seed never invites a namesake of a guest who was named by `--guest`.
 
 ## Other rules that a user would notice
 - The guest with the highest ceiling starts the song, and sings its first moment alone. If the
@@ -30,8 +29,10 @@
 - Guests may be in bare octaves or share a note, and a lower part may jump by more than an octave.
 - Once nobody is on the tune, the top voice may echo bits of it in a lower octave, as chord notes.
 - Whoever is left on the tune sings out, so that the chord doesn't bury them.
-- A seed's first guest is always an uncle. Who it invites doesn't depend on the opening note, and a
-  larger party keeps the guests of a smaller one.
+- A seed's address book begins with its one uncle. Who it invites doesn't depend on the opening note,
+  and a larger party keeps the guests of a smaller one.
+- The seed passes over a namesake and takes the next in its book, so no other uncle replaces its own.
+  Names match whole, ignoring the case of A to Z. Named guests may share a name with each other.
 - The same options give the same file. Its peak level is always the same, and it replaces any file
   of that name.
 - Either sharps or flats can be typed, but the black keys are printed as C#, Eb, F#, Ab and Bb.

@@ -75,17 +75,25 @@ const circles: List<Circle> = [
 // The address book has room for one uncle, and six guests from each of the four circles.
 pub type Invitations = Int where 0 <= it <= 25
 
-// Invites an uncle, and then one guest from each circle in turn, so that a small party is mixed.
-pub fn invite(seed: Int, count: Invitations) -> List<Guest> {
+// Goes through the address book, passing over the namesakes of guests who are already there. It
+// invites fewer than `count` if the book runs out.
+pub fn invite(seed: Int, count: Invitations, named: [Guest] = []) -> List<Guest> {
+  var invited = address_book(seed)
+  invited.retain(guest => not named.any(other => guest.name.equals_no_case_ascii(other.name)))
+  invited.truncate(count)
+  invited
+}
+
+// Lists an uncle, and then one guest from each circle in turn, so that a small party is mixed.
+fn address_book(seed: Int) -> List<Guest> {
   var rng = random.new(seed)
-  var party: List<Guest> = [gather(uncles, edit rng)[0]]
+  var book: List<Guest> = [gather(uncles, edit rng)[0]]
   gathered = circles.map(circle => gather(circle, edit rng))
-  for seat in 0..count - 1 {
-    party.push(gathered[seat % circles.size][seat / circles.size])
+  for seat in 0..gathered.sum(members => members.size) {
+    book.push(gathered[seat % circles.size][seat / circles.size])
   }
 
-  party.truncate(count)
-  party
+  book
 }
 
 // Returns everyone in the circle, in a random order.

@@ -28,6 +28,12 @@ test "a larger party keeps the guests of a smaller one" (seed: Int, count: Invit
   expect invite(seed, count) == invite(seed, 25)[..count]
 }
 
+test "if the seed's uncle is passed over, no other takes his place" (seed: Int) {
+  uncle = invite(seed, 1)[0]
+  others = invite(seed, 25, named: [uncle])
+  expect others.size == 24 and not others.any(guest => guest.name.starts_with("Uncle"))
+}
+
 test "five guests have an uncle and every kind of voice" (seed: Int) {
   party = invite(seed, 5)
   expect party[0].name.starts_with("Uncle")

@@ -50,7 +50,7 @@ fn gather_party(options: Options) -> List<Guest> {
   }
 
   count = options.invite else if party.is_empty() { usual_party_size } else { 0 }
-  party.append(guests.invite(options.seed, count))
+  party.append(guests.invite(options.seed, count, named: party))
   if party.is_empty() {
     fail cli.invalid("too-high", "a party needs at least one guest")
   }
