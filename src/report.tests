@@ -39,6 +39,45 @@ test "a starter who can't reach the opening note isn't said to start on it" {
   expect tell_of(69, ["Ann:A4"]).lines()[0] == "Ann starts the song on A4, and nobody joins in."
 }
 
+test "a child doesn't slide down among the basses" {
+  expect tell_of(60, ["Mia:B4:treble", "Bo:D5:tenor"]) == """
+    Bo starts the song on C4, and one guest politely joins in.
+    Line 3, at the great leap to C5:
+      Mia (ceiling B4) gives up and slides down to F4.
+    Bo (ceiling D5) is still up there, alone, at the end.
+    """
+
+  party = guests.invite(169, 8)
+  arranged = harmony.arrange(party, harmony.too_high_for(party))
+  mia = arranged.first_where(part => part.guest.name == "Little Mia") else panic("she's invited")
+  expect mia.escape is some(step) and mia.pitches[step] >= 57
+}
+
+test "a guest who's alone lands on a root that's no lower than their floor" {
+  leap = "Line 3, at the great leap to"
+  (guest, start, place, landing) = each(
+    ("Bea:A4", "B3", "{leap} B4", "E4"),
+    ("Bea:Ab4:alto", "C4", "{leap} C5", "F3"),
+    ("Ted:G4:tenor", "E4", "Line 1, where \"to\" climbs to A4", "A3"),
+    ("Tom:C3", "C#2", "{leap} C#3", "F#2"),
+  )
+
+  fields = guest.split(':').list()
+  expect tell_of(pitch.parse(start) else panic("it isn't a note"), [guest]) == """
+    {fields[0]} starts the song on {start}, and nobody joins in.
+    {place}:
+      {fields[0]} (ceiling {fields[1]}) gives up and slides down to {landing}.
+    Nobody is left on the tune. It was too high for everyone.
+    """
+}
+
+test "nobody gives up on a tune that's under their floor" {
+  expect tell_of(48, ["Mia:B4:treble", "Dad:F4"]) == """
+    Mia starts the song on C3, and one guest politely joins in.
+    Nobody gives up. It's plain unison throughout.
+    """
+}
+
 test "each guest is listed once, where their notes leave the tune" (seed: Int, opening: Opening) {
   arranged = harmony.arrange(guests.invite(seed, 8), opening)
   printout = tell(arranged)
