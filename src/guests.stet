@@ -1,11 +1,19 @@
 // Who is at the party: guests that the user describes, and guests that a seed invites.
 import random
-import ./pitch { Ceiling }
+import ./pitch { Ceiling, Pitch }
 
-// The kind of voice sets its timbre. How high it can go is the guest's own.
-pub type Voice = bass | tenor | alto | treble
+// The kind of voice sets its timbre and its floor. How high it can go is the guest's own.
+pub table Voice | floor: Pitch {
+  bass          | 40  // E2
+  tenor         | 47  // B2
+  alto          | 53  // F3
+  treble        | 57  // A3
+}
 
 pub data Guest { name: Text, ceiling: Ceiling, voice: Voice }
+
+// However low their ceiling is, a guest has an octave under it.
+pub fn Guest.floor(self) -> Pitch { min(@voice.floor, @ceiling - 12) }
 
 pub table Problem | message: LogLine {
   shape           | "write a guest as NAME:CEILING or NAME:CEILING:VOICE, as in Ann:A4"

@@ -10,6 +10,14 @@ test "a voice that's left out is guessed from the ceiling" {
     == [:bass, :tenor, :tenor, :alto, :alto, :treble]
 }
 
+test "a floor is the voice's own, or else an octave under the ceiling" {
+  expect ["bass", "tenor", "alto", "treble"].map(
+    voice => pitch.name(parse("Ann:C6:{voice}").floor())
+  ) == ["E2", "B2", "F3", "A3"]
+  expect ["Bb4", "A4", "Ab4", "C3"].map(top => pitch.name(parse("Mia:{top}:treble").floor()))
+    == ["A3", "A3", "Ab3", "C2"]
+}
+
 test "a mistake in a guest is named" {
   expect parse(each("", "Ann", "Ann:A4:alto:loud")) fails :shape
   expect parse(each(":A4", " :A4", "A\nnn:A4")) fails :name

@@ -58,6 +58,42 @@ test "once nobody is on the tune, the top voice echoes most of it in a lower oct
   expect steps.count(step => (song.tune(77, step) - top.pitches[step]) % 12 == 0) > song.length / 2
 }
 
+test "a guest who's the only one to give up lands on the root, if one is comfortable" {
+  (voice, floor) = each((guests.Voice.bass, 40), (:tenor, 47), (:alto, 53), (:treble, 57))
+  company = each(0, 1)
+  for ceiling in 48..=96 {
+    party: List<Guest> = [Guest { name: "Ann", ceiling, voice }, guests.parse("Bo:C7")]
+    comfortable = List
+      .filled_by(21, at => ceiling - 24 + at)
+      .filter(sung => sung >= floor or sung >= ceiling - 12)
+
+    // From an octave higher, a guest who gives up on the first note has the same chords again.
+    for opening in ceiling - 11..=min(ceiling + 12, 96 - 12 * company) {
+      part = arrange(party[..1 + company], opening)[0]
+      step = part.escape else panic("the leap is too high")
+      expect comfortable.has(part.pitches[step])
+      expect song.role(opening, step, part.pitches[step]) == :root
+        or not comfortable.any(sung => song.role(opening, step, sung) == :root)
+    }
+  }
+}
+
+// Nobody's floor is less than two octaves under their ceiling, and some are exactly that.
+test "guests whose floors are out of the way keep their notes, from every start" {
+  typed = ["A:C6:bass", "B:B4:tenor", "C:A5:treble", "D:E4:bass", "E:F5:alto", "F:B4:bass"]
+  party = typed.map(text => guests.parse(text))
+  var checksum = 0
+  for first in 0..party.size {
+    for opening in 36..=96 {
+      for part in arrange(party[first..], opening) {
+        for sung in part.pitches { checksum = (checksum * 128 + sung) % 1_000_000_007 }
+      }
+    }
+  }
+
+  expect checksum == 402_791_999
+}
+
 test "any party can be arranged from any start" (party: List<Guest>, opening: Opening) {
   expect arrange(party, opening).map(part => part.guest) == party
 }

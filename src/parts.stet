@@ -13,7 +13,7 @@ pub type Part {
   claim every step in 0..song.length { @pitches[step] <= @guest.ceiling }
   claim is_first_too_high(@escape, @opening, @guest.ceiling)
   claim every step in 0..song.length {
-    follows_rules(@pitches[step], step, @escape, @opening, @guest.ceiling)
+    follows_rules(@pitches[step], step, @escape, @opening, @guest)
   }
 
 // A guest gives up on the first note that's above their ceiling, and for no other reason.
@@ -22,18 +22,20 @@ spec fn is_first_too_high(escape: Step?, opening: Opening, ceiling: Ceiling) -> 
     and if escape is some(step) { song.tune(opening, step) > ceiling }
 }
 
-// A guest sings the tune until the escape. From then on they're under the tune, in the chord, and
-// from a major third to two octaves below their ceiling. The escape itself lands in the triad.
+// A guest sings the tune until the escape. From then on they're under the tune, in the chord, from
+// a major third to two octaves below their ceiling, and no lower than their floor. The escape
+// itself lands in the triad.
 spec fn follows_rules(
   sung: Pitch,
   step: Step,
   escape: Step?,
   opening: Opening,
-  ceiling: Ceiling,
+  guest: Guest,
 ) -> Bool {
   if step < (escape else song.length) { return sung == song.tune(opening, step) }
   sung < song.tune(opening, step)
-    and ceiling - 24 <= sung <= ceiling - 4
+    and guest.ceiling - 24 <= sung <= guest.ceiling - 4
+    and sung >= guest.floor()
     and song.role(opening, step, sung) is some(role)
     and if escape == step { role != :color }
 }
@@ -132,6 +134,14 @@ pub proof fn a_higher_start_breaks_no_later(low: Part, high: Part) {
 // line 2, and the leap.
 pub proof fn there_are_five_places_to_give_up(part: Part) {
   claim if part.escape is some(step) { step is 0 | 2 | 4 | 10 | 14 }
+}
+
+// Whatever the floors are said to be, no lower part is a rumble under C2, and a child who can reach
+// A4 is never sent under A3.
+pub proof fn nobody_sinks_out_of_their_voice(part: Part, step: Step) {
+  require not part.is_on_tune(step)
+  claim part.pitches[step] >= 36
+  claim if part.guest.voice is :treble and part.guest.ceiling >= 69 { part.pitches[step] >= 57 }
 }
 
 // Whatever the chords are said to be, a landing never clashes with the tune above it. Octaves
