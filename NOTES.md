@@ -1,10 +1,7 @@
 # Notes
 
 ## Open questions about the spec
-- **Does a voice have a floor?** No. "Comfortable" is read as 4 to 24 semitones under the ceiling,
-  whatever the kind of voice. So with `--seed 169`, Little Mia, a treble, lands on C3, under her
-  grandfather, and a guest whose ceiling is C3 can land on F#1. A floor for each kind of voice would
-  be more lifelike, but would change the chords.
+None.
 
 ## Rules that must always hold
 1. Nobody ever sings above their ceiling, not even in a slide or a waver. A note that's right at the
@@ -12,7 +9,8 @@
 2. A start that's low enough for everyone gives plain unison throughout. Unison is strict: everyone
    on the tune sings the very same pitch, men included, with no octaves.
 3. Every escape lands on a comfortable note in the chord of the moment, and the singer stays on a
-   lower part from then on.
+   lower part from then on. Every note of that part is comfortable, in the chord and under the tune.
+   A comfortable note is 4 to 24 semitones under the ceiling, and no lower than the guest's floor.
 4. Starting higher never makes anyone give up later. That's what "richer" means: more guests on
    lower parts. The number of different notes in a chord only tends to rise, and may fall.
 5. The voices sound like breathing people, with no clicks and no harshness.
@@ -24,8 +22,12 @@
   opening note is too high even for them, they only reach their ceiling, and the printout says so.
 - A guest only gives up on a note that's the highest yet, so there are five places for it: the first
   note, "birth-" and "to" in line 1, "to" in line 2, and the leap.
+- The floor is E2 for a bass, B2 for a tenor, F3 for an alto and A3 for a treble, or an octave under
+  the ceiling if that's lower. It doesn't apply to the tune, or to slides and vibrato.
+- A guest who's the only one in the song to give up lands on the chord's root, if one is comfortable.
 - The chords are chosen to hold every note of the tune, so line 3 goes I, vi, iii, IV. Each has a
-  seventh or a ninth, which a voice may add once the triad is covered.
+  seventh or a ninth, which a voice may add once the triad is covered, or if it can reach
+  nothing else.
 - Guests may be in bare octaves or share a note, and a lower part may jump by more than an octave.
 - Once nobody is on the tune, the top voice may echo bits of it in a lower octave, as chord notes.
 - Whoever is left on the tune sings out, so that the chord doesn't bury them.

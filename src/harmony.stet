@@ -56,7 +56,14 @@ pub fn arrange(party: [Guest], opening: Opening) -> List<Part> {
     guest = party[leavers[rank]]
 
     // Similar ceilings would huddle together, so the guests' homes are spread out by rank.
-    home = guest.ceiling - if rank == 0 { 19 } else { 16 - 12 * rank / (leavers.size - 1) }
+    // The bottom voice's is in the middle of its lowest octave, and so it's near a root.
+    lowest = parts.lowest_comfortable(guest)
+    home = if rank == 0 {
+      lowest + 5
+    } else {
+      max(guest.ceiling - 16 + 12 * rank / (leavers.size - 1), lowest)
+    }
+
     part = parts.sing(guest, opening, choice => {
       effort(choice, home) + heard[choice.step].cost(choice, seat, song.tune(opening, choice.step))
     })

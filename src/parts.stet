@@ -70,10 +70,10 @@ pub fn sing(guest: Guest, opening: Opening, cost: fn(Choice) -> Int) -> Part {
   escape = find_escape(opening, guest.ceiling)
   var pitches: [Pitch; song.length] = [0; song.length], previous: Pitch = opening
   for step in 0..song.length {
-    pitches[step] = if step < (escape else song.length) {
-      song.tune(opening, step)
+    pitches[step] = if escape is some(first) and step >= first {
+      lower_note(guest, opening, first, step, previous, cost)
     } else {
-      lower_note(opening, guest.ceiling, step, escape == step, previous, cost)
+      song.tune(opening, step)
     }
 
     previous = pitches[step]
@@ -82,23 +82,29 @@ pub fn sing(guest: Guest, opening: Opening, cost: fn(Choice) -> Int) -> Part {
   Part { guest, opening, escape, pitches }
 }
 
+pub fn lowest_comfortable(guest: Guest) -> Pitch { max(guest.ceiling - 24, guest.floor()) }
+
 fn lower_note(
+  guest: Guest,
   opening: Opening,
-  ceiling: Ceiling,
+  escape: Step,
   step: Step,
-  is_landing: Bool,
   previous: Pitch,
   cost: fn(Choice) -> Int,
 ) -> Pitch {
-  // This leaves more than an octave to choose from, so the chord's root is always there.
-  proved require ceiling < opening + 12
-  claim ceiling - 24 <= result <= ceiling - 4 and result < song.tune(opening, step)
-  claim song.role(opening, step, result) is some(role) and if is_landing { role != :color }
+  // Between a high floor and a low tune there may be just three semitones to choose from. But once
+  // the tune has passed the ceiling, one of them is always in the chord.
+  proved require escape <= step and song.tune(opening, escape) > guest.ceiling
+  claim lowest_comfortable(guest) <= result <= guest.ceiling - 4
+  claim result < song.tune(opening, step)
+  claim song.role(opening, step, result) is some(role) and if step == escape { role != :color }
 
-  lowest = ceiling - 24
-  highest = min(ceiling - 4, song.tune(opening, step) - 1)
-  var best: Pitch = song.root_from(opening, step, lowest)
-  var least = cost(Choice { step, pitch: best, role: :root, previous, is_landing })
+  is_landing = step == escape
+  lowest = lowest_comfortable(guest)
+  highest = min(guest.ceiling - 4, song.tune(opening, step) - 1)
+  plainest = plainest_role(opening, step, lowest, highest)
+  var best: Pitch = song.pitch_from(opening, step, plainest, lowest)
+  var least = cost(Choice { step, pitch: best, role: plainest, previous, is_landing })
   for pitch in lowest..=highest {
     role = song.role(opening, step, pitch) else continue
     if is_landing and role is :color { continue }
@@ -110,6 +116,14 @@ fn lower_note(
   }
 
   best
+}
+
+// Returns the first of the triad's roles that can be sung in this range, or failing that the color.
+fn plainest_role(opening: Opening, step: Step, lowest: Pitch, highest: Pitch) -> song.Role {
+  if song.pitch_from(opening, step, :root, lowest) <= highest { return :root }
+  if song.pitch_from(opening, step, :third, lowest) <= highest { return :third }
+  if song.pitch_from(opening, step, :fifth, lowest) <= highest { return :fifth }
+  :color
 }
 
 // A start that's an octave or more under a guest's ceiling leaves them on the tune throughout.

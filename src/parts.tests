@@ -21,6 +21,12 @@ test "a guest who gives up at the leap doesn't go back to the tune" {
     == "C4 C4 C4 C4 C4 C4 C4 Bb3 Bb3 A3 A3 Bb3 A3"
 }
 
+test "a guest whose floor is just under the tune still has a note, though it's only the ninth" {
+  part = smooth_part(54, 65)
+  expect part.guest.floor() == 53 and song.tune(54, 18) == 56
+  expect part.pitches[18] == 54 and song.role(54, 18, 54) == :color
+}
+
 test "the highest start leaves the lowest ceiling something to sing" {
-  expect smooth_part(96, 48).pitches.all(sung => 24 <= sung <= 44)
+  expect smooth_part(96, 48).pitches.all(sung => 36 <= sung <= 44)
 }

@@ -104,9 +104,17 @@ pub fn role(opening: Opening, step: Step, pitch: Pitch) -> Role? {
   none
 }
 
-// Returns the lowest pitch, from `lowest` up, that's the root of this step's chord.
-pub fn root_from(opening: Opening, step: Step, lowest: Int) -> Int {
+// Returns the lowest pitch, from `lowest` up, that has this role in this step's chord.
+pub fn pitch_from(opening: Opening, step: Step, wanted: Role, lowest: Int) -> Int {
   claim lowest <= result < lowest + 12
 
-  lowest + (opening + 5 + notes[step].chord.root - lowest).floor_mod(12)
+  chord = notes[step].chord
+  degree = match wanted {
+    :root => chord.root
+    :third => chord.third
+    :fifth => chord.fifth
+    :color => chord.color
+  }
+
+  lowest + (opening + 5 + degree - lowest).floor_mod(12)
 }
