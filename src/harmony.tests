@@ -78,6 +78,34 @@ test "a guest who's the only one to give up lands on the root, if one is comfort
   }
 }
 
+test "the bass line goes to Dad, though a child's ceiling is lower than his" {
+  party = ["Mia:G4:treble", "Dad:A4:bass", "Bea:Ab4:alto"].map(text => guests.parse(text))
+  arranged = arrange(party, 60)
+  expect pitch.name(arranged[1].pitches[song.leap]) == "F3"
+  for step in song.leap..song.length {
+    expect arranged[1].pitches[step] == chord_at(arranged, step)[0]
+  }
+}
+
+// Whoever has the bass line chooses first, and so sings just as they would alone.
+test "a child never takes the bass line from a bass who can get as low" (
+  his: pitch.Ceiling,
+  hers: pitch.Ceiling,
+  opening: Opening,
+) {
+  dad = Guest { name: "Dad", ceiling: his, voice: :bass }
+  mia = Guest { name: "Mia", ceiling: hers, voice: :treble }
+  if max(his - 24, dad.floor()) > max(hers - 24, mia.floor()) { return }
+  expect arrange([mia, dad], opening)[1] == arrange([dad], opening)[0]
+}
+
+test "a child has the bass line only until someone deeper gives up" {
+  party = ["Mia:F4:treble", "Bea:Ab4:alto", "Dad:A4:bass"].map(text => guests.parse(text))
+  arranged = arrange(party, 60)
+  expect arranged[0].pitches[..song.leap] == arrange(party[..1], 60)[0].pitches[..song.leap]
+  expect arranged[2] == arrange(party[2..], 60)[0]
+}
+
 // Nobody's floor is less than two octaves under their ceiling, and some are exactly that.
 test "guests whose floors are out of the way keep their notes, from every start" {
   typed = ["A:C6:bass", "B:B4:tenor", "C:A5:treble", "D:E4:bass", "E:F5:alto", "F:B4:bass"]
