@@ -24,7 +24,10 @@ None.
   note, "birth-" and "to" in line 1, "to" in line 2, and the leap.
 - The floor is E2 for a bass, B2 for a tenor, F3 for an alto and A3 for a treble, or an octave under
   the ceiling if that's lower. It doesn't apply to the tune, or to slides and vibrato.
-- A guest who's the only one in the song to give up lands on the chord's root, if one is comfortable.
+- Of those who have given up so far, the bass line goes to whoever has the lowest comfortable note,
+  so a child may have it until someone deeper gives up. A tie goes to the deeper kind of voice, and
+  then to the lower ceiling.
+- A guest who's the only one to have given up lands on the chord's root, if one is comfortable.
 - The chords are chosen to hold every note of the tune, so line 3 goes I, vi, iii, IV. Each has a
   seventh or a ninth, which a voice may add once the triad is covered, or if it can reach
   nothing else.

@@ -40,8 +40,11 @@ pub fn arrange(party: [Guest], opening: Opening) -> List<Part> {
 
   // Everyone starts out with a part that ignores the others.
   var arranged = party.map(guest => parts.sing(guest, opening, _ => 0))
+  bass_line = List.filled_by(song.length, step => find_bass(arranged, step))
+
+  // The guest who ends on the bass line ranks lowest, and the rest go by their ceilings.
   var leavers = List.filled_by(party.size, at => at).filter(at => arranged[at].escape is not none)
-  leavers.sort_by(at => (party[at].ceiling, Int(party[at].voice)))
+  leavers.sort_by(at => (bass_line[song.length - 1] != at, party[at].ceiling, Int(party[at].voice)))
 
   var heard = [Sound {}; song.length]
   for step in 0..song.length {
@@ -49,23 +52,17 @@ pub fn arrange(party: [Guest], opening: Opening) -> List<Part> {
     if arranged.any(part => part.is_on_tune(step)) { heard[step].add(opening, step, tune) }
   }
 
-  // The lowest voice chooses first, and then the rest from the top down.
-  for turn in 0..leavers.size {
-    rank = if turn == 0 { 0 } else { leavers.size - turn }
-    seat: Seat = if turn == 0 { :bottom } else if turn == 1 { :top } else { :middle }
+  // The lowest voice chooses first, then any who have the bass line before them, and then the rest
+  // from the top down.
+  var turns = List.filled_by(leavers.size, rank => rank)
+  turns.sort_by(rank => (rank > 0, not bass_line.has(leavers[rank]), -rank))
+  for rank in turns {
     guest = party[leavers[rank]]
-
-    // Similar ceilings would huddle together, so the guests' homes are spread out by rank.
-    // The bottom voice's is in the middle of its lowest octave, and so it's near a root.
-    lowest = parts.lowest_comfortable(guest)
-    home = if rank == 0 {
-      lowest + 5
-    } else {
-      max(guest.ceiling - 16 + 12 * rank / (leavers.size - 1), lowest)
-    }
-
+    upper_seat: Seat = if rank == leavers.size - 1 { :top } else { :middle }
     part = parts.sing(guest, opening, choice => {
-      effort(choice, home) + heard[choice.step].cost(choice, seat, song.tune(opening, choice.step))
+      seat: Seat = if bass_line[choice.step] == leavers[rank] { :bottom } else { upper_seat }
+      effort(choice, home_of(guest, seat, rank, leavers.size))
+        + heard[choice.step].cost(choice, seat, song.tune(opening, choice.step))
     })
 
     for step in 0..song.length {
@@ -83,6 +80,25 @@ pub proof fn a_higher_start_is_no_poorer(party: [Guest], low: Opening, high: Ope
   require low <= high
   claim arrange(party, low).count(part => part.pitches[step] < song.tune(low, step))
     <= arrange(party, high).count(part => part.pitches[step] < song.tune(high, step))
+}
+
+// Of those who have given up by this step, the bass line goes to whoever can get lowest. That
+// needn't be the lowest ceiling, which may be a child's.
+fn find_bass(arranged: [Part], step: Step) -> Int? {
+  var lower = List.filled_by(arranged.size, at => at)
+  lower.retain(at => not arranged[at].is_on_tune(step))
+  copy lower.min_by(at => {
+    guest = arranged[at].guest
+    (parts.lowest_comfortable(guest), Int(guest.voice), guest.ceiling)
+  })
+}
+
+// The bottom voice is at home in the middle of its lowest octave, where there's a root nearby.
+// Similar ceilings would huddle together, so the others' homes are spread out by rank.
+fn home_of(guest: Guest, seat: Seat, rank: Int, leavers: Int) -> Int {
+  lowest = parts.lowest_comfortable(guest)
+  if seat is :bottom { return lowest + 5 }
+  max(guest.ceiling - 16 + 12 * rank / (leavers - 1), lowest)
 }
 
 // A singer likes small steps, and to stay near home.
