@@ -106,6 +106,22 @@ test "a child has the bass line only until someone deeper gives up" {
   expect arranged[2] == arrange(party[2..], 60)[0]
 }
 
+test "a child doesn't dip under the bass line, unless it's too high for her" {
+  opening = each(55..=85)
+  for his in 62..=80 {
+    for hers in 62..=80 {
+      dad = Guest { name: "Dad", ceiling: his, voice: :bass }
+      mia = Guest { name: "Mia", ceiling: hers, voice: :treble }
+      if his - 24 > mia.floor() { continue }
+      arranged = arrange([mia, dad], opening)
+      for step in 0..song.length {
+        if arranged[1].is_on_tune(step) or arranged[1].pitches[step] > hers - 4 { continue }
+        expect arranged[0].pitches[step] >= arranged[1].pitches[step]
+      }
+    }
+  }
+}
+
 // Nobody's floor is less than two octaves under their ceiling, and some are exactly that.
 test "guests whose floors are out of the way keep their notes, from every start" {
   typed = ["A:C6:bass", "B:B4:tenor", "C:A5:treble", "D:E4:bass", "E:F5:alto", "F:B4:bass"]
