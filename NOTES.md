@@ -27,6 +27,8 @@ None.
 - Of those who have given up so far, the bass line goes to whoever has the lowest comfortable note,
   so a child may have it until someone deeper gives up. A tie goes to the deeper kind of voice, and
   then to the lower ceiling.
+- A guest whose floor is less than 24 semitones under their ceiling avoids notes under the bass
+  line, unless the line is too high for them. Others may dip under it now and then.
 - A guest who's the only one to have given up lands on the chord's root, if one is comfortable.
 - The chords are chosen to hold every note of the tune, so line 3 goes I, vi, iii, IV. Each has a
   seventh or a ninth, which a voice may add once the triad is covered, or if it can reach

@@ -62,7 +62,7 @@ pub fn arrange(party: [Guest], opening: Opening) -> List<Part> {
     part = parts.sing(guest, opening, choice => {
       seat: Seat = if bass_line[choice.step] == leavers[rank] { :bottom } else { upper_seat }
       effort(choice, home_of(guest, seat, rank, leavers.size))
-        + heard[choice.step].cost(choice, seat, song.tune(opening, choice.step))
+        + heard[choice.step].cost(choice, guest, seat, song.tune(opening, choice.step))
     })
 
     for step in 0..song.length {
@@ -139,7 +139,13 @@ table cost_at_bottom(role: Role) -> Int {
   :color => 500
 }
 
-fn Sound.cost(self, choice: Choice, seat: Seat, tune: Pitch) -> Int {
+// A guest with two octaves of range may dip under the bass line for a good note. One whose floor
+// cuts their range short, as a child's does, stays above it if they can.
+fn cost_under_bass(guest: Guest) -> Int {
+  if guest.floor() > guest.ceiling - 24 { 500 } else { 80 }
+}
+
+fn Sound.cost(self, choice: Choice, guest: Guest, seat: Seat, tune: Pitch) -> Int {
   if seat is :bottom { return cost_at_bottom(choice.role) }
   var cost = cost_of_role(choice.role, @has(choice.role)) + 24 * @by_pitch[choice.pitch]
   if choice.role is :color and not (@has(:root) and @has(:third) and @has(:fifth)) { cost += 60 }
@@ -148,7 +154,10 @@ fn Sound.cost(self, choice: Choice, seat: Seat, tune: Pitch) -> Int {
   if seat is :top and @by_pitch[tune] == 0 and (tune - choice.pitch) % 12 == 0 { cost -= 55 }
 
   bass = @by_pitch.find_where(voices => voices > 0)
-  if bass is some(lowest) and lowest != tune and choice.pitch < lowest { cost += 80 }
+  if bass is some(lowest) and lowest != tune and choice.pitch < lowest {
+    cost += cost_under_bass(guest)
+  }
+
   for other, voices in @by_pitch {
     if voices > 0 {
       cost += roughness(min(other, choice.pitch), (other - choice.pitch).abs())
