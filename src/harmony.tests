@@ -9,6 +9,13 @@ fn count_chord_notes(arranged: [Part]) -> Int {
   List.filled_by(song.length, step => chord_at(arranged, step).size).sum()
 }
 
+// Gives these ceilings to the voices of an invited party, in the order that they're invited.
+fn party_of(ceilings: [pitch.Ceiling]) -> List<Guest> {
+  var party = guests.invite(1, ceilings.size)
+  for at, edit guest in party { guest.ceiling = ceilings[at] }
+  party
+}
+
 test "the leap falls open under the uncle" {
   arranged = arrange(guests.invite(3, 8), 60)
   expect chord_at(arranged, song.leap - 1).map(sung => pitch.name(sung)).join(" ") == "F2 C4"
@@ -43,11 +50,20 @@ test "an invited party never holds two notes a semitone apart" (seed: Int, openi
   }
 }
 
-test "the harmony gets richer as the start rises" (seed: Int) {
-  party = guests.invite(seed, 8)
-  richness = [52, 58, 62, 68].map(opening => count_chord_notes(arrange(party, opening)))
+fn richness_of(party: [Guest]) -> List<Int> {
+  [52, 58, 62, 68].map(opening => count_chord_notes(arrange(party, opening)))
+}
+
+test "the harmony tends to have more different notes as the start rises" (seed: Int) {
+  richness = richness_of(guests.invite(seed, 8))
   expect richness[0] == song.length
-  expect richness[0] < richness[1] < richness[2] < richness[3]
+  expect richness[0] < richness[1] <= richness[2] < richness[3]
+}
+
+test "four semitones higher usually adds notes, but needn't" {
+  expect richness_of(party_of([71, 68, 69, 69, 69, 68, 71, 69])) == [25, 67, 67, 121]
+  richness = richness_of(guests.invite(each(1..=20), 8))
+  expect richness[1] < richness[2]
 }
 
 test "once nobody is on the tune, the top voice echoes most of it in a lower octave" {
