@@ -23,8 +23,7 @@ test "the leap falls open under the uncle" {
     == "F2 C3 F3 A3 C4 F4 C5"
 }
 
-test "from the usual start, the leap is a wide, full chord on its root" (seed: Int) {
-  party = guests.invite(seed, 8)
+fn check_leap(party: [Guest]) {
   opening = too_high_for(party)
   arranged = arrange(party, opening)
   expect arranged.count(part => part.is_on_tune(song.leap - 1)) >= 5
@@ -34,6 +33,45 @@ test "from the usual start, the leap is a wide, full chord on its root" (seed: I
   roles = chord.map(sung => song.role(opening, song.leap, sung))
   expect roles[0] == :root and roles.has(:third) and roles.has(:fifth)
   expect chord[chord.size - 1] - chord[0] >= 12
+}
+
+test "from the usual start, the leap is a wide, full chord on its root" (seed: Int) {
+  check_leap(guests.invite(seed, 8))
+}
+
+// Returns the ceilings that two guests from one circle can have, with the lower first.
+fn pairs(lowest: Int, highest: Int) -> List<(Int, Int)> {
+  var found = List<(Int, Int)>()
+  for low in lowest..=highest {
+    for high in low..=highest { found.push((low, high)) }
+  }
+
+  found
+}
+
+// An uncle who can reach C5 stays on the tune, so it makes no difference if he can go higher.
+test "the leap is that chord whatever ceilings a seed gives to its eight" {
+  set_time_limit(120s)
+  for uncle in 71..=72 {
+    for tenor in 67..=70 {
+      for basses in pairs(65, 68) {
+        for altos in pairs(68, 71) {
+          for trebles in pairs(69, 71) {
+            check_leap(party_of([
+              uncle,
+              basses.0,
+              altos.0,
+              trebles.0,
+              tenor,
+              basses.1,
+              altos.1,
+              trebles.1,
+            ]))
+          }
+        }
+      }
+    }
+  }
 }
 
 test "the usual start leaves at most one of any party on the tune" (party: List<Guest>) {
