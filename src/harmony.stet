@@ -78,8 +78,10 @@ pub fn arrange(party: [Guest], opening: Opening) -> List<Part> {
 // From a higher start, at least as many guests are on lower parts at every point of the song.
 pub proof fn a_higher_start_is_no_poorer(party: [Guest], low: Opening, high: Opening, step: Step) {
   require low <= high
-  claim arrange(party, low).count(part => part.pitches[step] < song.tune(low, step))
-    <= arrange(party, high).count(part => part.pitches[step] < song.tune(high, step))
+  claim if arrange(party, low) returns lower and arrange(party, high) returns higher {
+    lower.count(part => part.pitches[step] < song.tune(low, step))
+      <= higher.count(part => part.pitches[step] < song.tune(high, step))
+  }
 }
 
 // Of those who have given up by this step, the bass line goes to whoever can get lowest. That
