@@ -1,7 +1,9 @@
 # Notes
 
 ## Open questions about the spec
-None.
+- **May a child ever have the bass line?** Yes, while nobody who can get lower has given up. That
+  includes a child whose ceiling is so low that her range reaches under a high bass's, since he
+  can't go more than 24 semitones under his own ceiling.
 
 ## Rules that must always hold
 1. Nobody ever sings above their ceiling, not even in a slide or a waver. A note that's right at the
@@ -24,9 +26,8 @@ None.
   note, "birth-" and "to" in line 1, "to" in line 2, and the leap.
 - The floor is E2 for a bass, B2 for a tenor, F3 for an alto and A3 for a treble, or an octave under
   the ceiling if that's lower. It doesn't apply to the tune, or to slides and vibrato.
-- Of those who have given up so far, the bass line goes to whoever has the lowest comfortable note,
-  so a child may have it until someone deeper gives up. A tie goes to the deeper kind of voice, and
-  then to the lower ceiling.
+- Of those who have given up so far, the bass line goes to whoever has the lowest comfortable note.
+  A tie goes to the deeper kind of voice, and then to the lower ceiling.
 - A guest whose floor is less than 24 semitones under their ceiling avoids notes under the bass
   line, unless the line is too high for them. Others may dip under it now and then.
 - A guest who's the only one to have given up lands on the chord's root, if one is comfortable.
@@ -36,10 +37,10 @@ None.
 - Guests may be in bare octaves or share a note, and a lower part may jump by more than an octave.
 - Once nobody is on the tune, the top voice may echo bits of it in a lower octave, as chord notes.
 - Whoever is left on the tune sings out, so that the chord doesn't bury them.
-- A seed's address book begins with its one uncle. Who it invites doesn't depend on the opening note,
-  and a larger party keeps the guests of a smaller one.
-- The seed passes over a namesake and takes the next in its book, so no other uncle replaces its own.
-  Names match whole, ignoring the case of A to Z. Named guests may share a name with each other.
+- A seed's address book begins with its one uncle. Who it invites doesn't depend on the opening
+  note, and a larger party keeps the guests of a smaller one.
+- The seed passes over a namesake and takes the next in its book, so no other uncle replaces its
+  own. Names match whole, ignoring the case of A to Z. Named guests may share a name.
 - The same options give the same file. Its peak level is always the same, and it replaces any file
   of that name.
 - Either sharps or flats can be typed, but the black keys are printed as C#, Eb, F#, Ab and Bb.
