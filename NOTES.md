@@ -1,33 +1,45 @@
 # Notes
 
 ## Open questions about the spec
-- **May a child ever have the bass line?** Yes, while nobody who can get lower has given up. That
-  includes a child whose ceiling is so low that her range reaches under a high bass's, since he
-  can't go more than 24 semitones under his own ceiling.
+None.
 
 ## Rules that must always hold
 1. Nobody ever sings above their ceiling, not even in a slide or a waver. A note that's right at the
    ceiling is still sung, but it wavers underneath, and so it's a little flat.
 2. A start that's low enough for everyone gives plain unison throughout. Unison is strict: everyone
-   on the tune sings the very same pitch, men included, with no octaves.
+   on the tune sings the very same pitch, except that low guests sing exactly an octave under it.
 3. Every escape lands on a comfortable note in the chord of the moment, and the singer stays on a
-   lower part from then on. Every note of that part is comfortable, in the chord and under the tune.
-   A comfortable note is 4 to 24 semitones under the ceiling, and no lower than the guest's floor.
+   lower part from then on. Every note of that part is comfortable, in the chord and under that
+   guest's own tune. A comfortable note is 4 to 24 semitones under the ceiling, and no lower than
+   the guest's floor.
 4. Starting higher never makes anyone give up later. That's what "richer" means: more guests on
    lower parts. The number of different notes in a chord only tends to rise, and may fall.
 5. The voices sound like breathing people, with no clicks and no harshness.
-6. The printout tells the truth about who gave up where.
+6. The printout tells the truth about who gave up where, and on which note.
 7. The seed never invites a namesake of a guest who was named by `--guest`.
+8. Being low is just singing from an octave lower. A low guest gives up exactly where they would
+   without `low` from a start an octave down, and a party that's all low gives the very same sound
+   file as it would from there.
 
 ## Other rules that a user would notice
-- The guest with the highest ceiling starts the song, and sings its first moment alone. If the
-  opening note is too high even for them, they only reach their ceiling, and the printout says so.
+- Any voice may be low, and it's still guessed from the ceiling. Invited guests are never low.
+- A guest's reach is their ceiling, plus an octave if they're low. The default start goes by reach.
+- With any low guest, a start that isn't from C3 to C7 is a mistake in the options, even if it's the
+  default.
+- The guest with the highest reach starts the song, or the first in the party if several tie, and
+  sings its first moment alone. If their own opening note is too high even for them, they only reach
+  their ceiling, and the printout says so.
+- `--start` and the printout's headings name the upper octave's note, even if everyone is low. Under
+  a heading, guests go from the lowest reach to the highest, with ties in the party's order.
+- The harmony suits the tune in whichever octaves are still being sung, with no muddy clashes
+  against the low one. A lower part may lie above the low tune, or share its notes.
 - A guest only gives up on a note that's the highest yet, so there are five places for it: the first
   note, "birth-" and "to" in line 1, "to" in line 2, and the leap.
 - The floor is E2 for a bass, B2 for a tenor, F3 for an alto and A3 for a treble, or an octave under
   the ceiling if that's lower. It doesn't apply to the tune, or to slides and vibrato.
 - Of those who have given up so far, the bass line goes to whoever has the lowest comfortable note.
-  A tie goes to the deeper kind of voice, and then to the lower ceiling.
+  A tie goes to the deeper kind of voice, and then to the lower ceiling. So a child may have it
+  while nobody who can get lower has given up.
 - A guest whose floor is less than 24 semitones under their ceiling avoids notes under the bass
   line, unless the line is too high for them. Others may dip under it now and then.
 - A guest who's the only one to have given up lands on the chord's root, if one is comfortable.
