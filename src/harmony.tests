@@ -192,6 +192,19 @@ test "guests whose floors are out of the way keep their notes, from every start"
   expect checksum == 402_791_999
 }
 
+test "invited parties keep their notes, from every start" {
+  var checksum = 0
+  for seed in 1..=12 {
+    for opening in 36..=96 {
+      for part in arrange(guests.invite(seed, seed), opening) {
+        for sung in part.pitches { checksum = (checksum * 128 + sung) % 1_000_000_007 }
+      }
+    }
+  }
+
+  expect checksum == 951_013_829
+}
+
 test "any party can be arranged from any start" (party: List<Guest>, opening: Opening) {
   expect arrange(party, opening).map(part => part.guest) == party
 }
