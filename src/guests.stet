@@ -10,29 +10,37 @@ pub table Voice | floor: Pitch {
   treble        | 57  // A3
 }
 
-pub data Guest { name: Text, ceiling: Ceiling, voice: Voice }
+// A low guest takes the tune an octave down.
+pub data Guest { name: Text, ceiling: Ceiling, voice: Voice, is_low: Bool = false }
 
 // However low their ceiling is, a guest has an octave under it.
 pub fn Guest.floor(self) -> Pitch { min(@voice.floor, @ceiling - 12) }
 
 pub table Problem | message: LogLine {
-  shape           | "write a guest as NAME:CEILING or NAME:CEILING:VOICE, as in Ann:A4"
+  shape           | "write a guest as NAME:CEILING[:VOICE][:low], as in Ann:A4"
   name            | "a guest needs a name, with no control characters"
   ceiling         | "a ceiling is a note from C3 to C7, such as A4, F#4 or Bb4"
   voice           | "a voice is bass, tenor, alto or treble"
+  low             | "low comes once, at the end, as in Dad:D4:low or Dad:D4:tenor:low"
 }
 
-// Reads NAME:CEILING or NAME:CEILING:VOICE.
+// Reads NAME:CEILING[:VOICE][:low].
 pub fn parse(text: Str) -> Guest {
-  fields = text.split(':').map(field => field.trim())
+  var fields = text.split(':').map(field => field.trim())
+  is_low = fields.size > 2 and fields[fields.size - 1] == "low"
+  if is_low { fields.truncate(fields.size - 1) }
+  if fields.size > 2 and fields[2..].has("low") { fail Problem.low }
   if not 2 <= fields.size <= 3 { fail Problem.shape }
   name = fields[0]
   if name.is_blank() or name.char_list().any(c => c.is_unsafe_to_print()) { fail Problem.name }
   note = pitch.parse(fields[1]) else fail Problem.ceiling
   ceiling = Ceiling.of(note) else fail Problem.ceiling
-  if fields.size == 2 { return Guest { name, ceiling, voice: likely_voice(ceiling) } }
+  if fields.size == 2 {
+    return Guest { name, ceiling, voice: likely_voice(ceiling), is_low }
+  }
+
   voice = Voice.from_name(fields[2]) else fail Problem.voice
-  Guest { name, ceiling, voice }
+  Guest { name, ceiling, voice, is_low }
 }
 
 table likely_voice(ceiling: Ceiling) -> Voice {

@@ -10,6 +10,12 @@ test "a voice that's left out is guessed from the ceiling" {
     == [:bass, :tenor, :tenor, :alto, :alto, :treble]
 }
 
+test "any guest may be low, and nothing else about them changes" {
+  text = each("Dad:D4", "Dad:D4:tenor", "Bo:G4", "Mia:C7:treble", "low:C3")
+  expect not parse(text).is_low
+  expect parse(text + each(":low", " : low ")) == Guest { ..parse(text), is_low: true }
+}
+
 test "a floor is the voice's own, or else an octave under the ceiling" {
   expect ["bass", "tenor", "alto", "treble"].map(
     voice => pitch.name(parse("Ann:C6:{voice}").floor())
@@ -24,6 +30,10 @@ test "a mistake in a guest is named" {
   expect parse(each("\u{a0}:A4", "\u{3000}:A4", "\u{200b}:A4")) fails :name
   expect parse(each("Ann:", "Ann:high", "Ann:B2", "Ann:C#7")) fails :ceiling
   expect parse(each("Ann:A4:", "Ann:A4:kazoo")) fails :voice
+  expect parse(each("Dad:D4:low:tenor", "Dad:D4:low:low", "Dad:D4:tenor:low:low")) fails :low
+  expect parse(each("Dad:D4::low", "Dad:D4:kazoo:low")) fails :voice
+  expect parse(each("Dad:low", "Dad:low:D4")) fails :ceiling
+  expect parse("Dad:D4:tenor:bass:low") fails :shape
 }
 
 test "a seed invites as many different people as are asked for" (seed: Int, count: Invitations) {
@@ -51,6 +61,10 @@ test "five guests have an uncle and every kind of voice" (seed: Int) {
 test "invited ceilings are from F4 to Eb5, and nobody's is above the uncle's" (seed: Int) {
   party = invite(seed, 25)
   expect party.all(guest => 65 <= guest.ceiling <= party[0].ceiling <= 75)
+}
+
+test "invited guests are never low" (seed: Int) {
+  expect not invite(seed, 25, named: [parse("Dad:D4:low")]).any(guest => guest.is_low)
 }
 
 test "different seeds invite different parties" { expect invite(1, 8) != invite(2, 8) }

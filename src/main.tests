@@ -202,6 +202,7 @@ test "a mistake in the options is explained" with scenarios {
     expect is_refused("--start B1", "--start is a note from C2 to C7")
     expect is_refused("--start C#7", "--start is a note from C2 to C7")
     expect is_refused("-g Ann:A4 -g Bo", "--guest Bo: write a guest as NAME:CEILING")
+    expect is_refused("-g Dad:D4:low:tenor", "--guest Dad:D4:low:tenor: low comes once, at the end")
     expect is_refused("--invite 0", "a party needs at least one guest")
     expect is_refused("--invite 26", "--invite")
     expect is_refused("--seed x", "--seed")
