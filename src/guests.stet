@@ -1,6 +1,6 @@
 // Who is at the party: guests that the user describes, and guests that a seed invites.
 import random
-import ./pitch { Ceiling, Pitch }
+import ./pitch { Ceiling, Opening, Pitch }
 
 // The kind of voice sets its timbre and its floor. How high it can go is the guest's own.
 pub table Voice | floor: Pitch {
@@ -15,6 +15,19 @@ pub data Guest { name: Text, ceiling: Ceiling, voice: Voice, is_low: Bool = fals
 
 // However low their ceiling is, a guest has an octave under it.
 pub fn Guest.floor(self) -> Pitch { min(@voice.floor, @ceiling - 12) }
+
+// How many semitones the guest's own tune is under the upper octave.
+pub fn Guest.shift(self) -> Int {
+  if @is_low { 12 } else { 0 }
+}
+
+// The highest note of the upper octave that the guest can follow.
+pub fn Guest.reach(self) -> Pitch { @ceiling + @shift() }
+
+// Everyone's own opening has to be C2 or above.
+pub fn lowest_opening(party: [Guest]) -> Opening {
+  if party.any(guest => guest.is_low) { 48 } else { 36 }
+}
 
 pub table Problem | message: LogLine {
   shape           | "write a guest as NAME:CEILING[:VOICE][:low], as in Ann:A4"

@@ -9,37 +9,42 @@ import ./song { Role, Step }
 type Seat = bottom | top | middle
 
 // Returns the opening that puts the leap a semitone out of reach of the second-highest guest, so
-// that at most one is left up there. A guest who's alone can't reach it either.
-pub fn too_high_for(party: [Guest]) -> Opening {
+// that at most one is left up there. A guest who's alone can't reach it either. With low guests,
+// it may be too low or too high to start from.
+pub fn too_high_for(party: [Guest]) -> Pitch {
   require not party.is_empty()
-  claim party.count(guest => guest.ceiling >= result + 12) <= min(party.size - 1, 1)
+  claim party.count(guest => guest.reach() >= result + 12) <= min(party.size - 1, 1)
 
   // It's only just too high: from a semitone lower, two could reach the leap, or a lone guest.
-  claim party.count(guest => guest.ceiling >= result + 11) >= min(party.size, 2)
+  claim party.count(guest => guest.reach() >= result + 11) >= min(party.size, 2)
 
-  ceilings = party.map(guest => guest.ceiling).sorted()
-  runner_up = max(ceilings.size - 2, 0)
+  reaches = party.map(guest => guest.reach()).sorted()
+  runner_up = max(reaches.size - 2, 0)
 
-  // The ceilings are sorted, so each count is settled by splitting them at the runner-up.
-  spec top = ceilings[runner_up]
-  prove ceilings.count(each => each > top) <= ceilings.size - runner_up - 1 by {
-    count_join(ceilings[..runner_up + 1], ceilings[runner_up + 1..], each => each > top)
+  // The reaches are sorted, so each count is settled by splitting them at the runner-up.
+  spec top = reaches[runner_up]
+  prove reaches.count(each => each > top) <= reaches.size - runner_up - 1 by {
+    count_join(reaches[..runner_up + 1], reaches[runner_up + 1..], each => each > top)
   }
 
-  prove ceilings.count(each => each >= top) >= ceilings.size - runner_up by {
-    count_join(ceilings[..runner_up], ceilings[runner_up..], each => each >= top)
+  prove reaches.count(each => each >= top) >= reaches.size - runner_up by {
+    count_join(reaches[..runner_up], reaches[runner_up..], each => each >= top)
   }
 
-  ceilings[runner_up] - 11
+  reaches[runner_up] - 11
 }
 
-// Returns the parts in the order of the guests.
+// Returns the parts in the order of the guests. The opening is the upper octave's.
 pub fn arrange(party: [Guest], opening: Opening) -> List<Part> {
+  require opening >= guests.lowest_opening(party)
   claim result.size == party.size
-  claim every at, part in result { part.guest == party[at] and part.opening == opening }
+  claim every at, part in result {
+    part.guest == party[at]
+      and part.opening == if party[at].is_low { opening - 12 } else { opening }
+  }
 
   // Everyone starts out with a part that ignores the others.
-  var arranged = party.map(guest => parts.sing(guest, opening, _ => 0))
+  var arranged = party.map(guest => parts.sing(guest, opening - guest.shift(), _ => 0))
   bass_line = List.filled_by(song.length, step => find_bass(arranged, step))
 
   // The guest who ends on the bass line ranks lowest, and the rest go by their ceilings.
@@ -47,9 +52,10 @@ pub fn arrange(party: [Guest], opening: Opening) -> List<Part> {
   leavers.sort_by(at => (bass_line[song.length - 1] != at, party[at].ceiling, Int(party[at].voice)))
 
   var heard = [Sound {}; song.length]
-  for step in 0..song.length {
-    tune = song.tune(opening, step)
-    if arranged.any(part => part.is_on_tune(step)) { heard[step].add(opening, step, tune) }
+  for part in arranged {
+    for step in 0..song.length {
+      if part.is_on_tune(step) { heard[step].add_tune(opening, step, part.pitches[step]) }
+    }
   }
 
   // The lowest voice chooses first, then any who have the bass line before them, and then the rest
@@ -59,14 +65,14 @@ pub fn arrange(party: [Guest], opening: Opening) -> List<Part> {
   for rank in turns {
     guest = party[leavers[rank]]
     upper_seat: Seat = if rank == leavers.size - 1 { :top } else { :middle }
-    part = parts.sing(guest, opening, choice => {
+    part = parts.sing(guest, opening - guest.shift(), choice => {
       seat: Seat = if bass_line[choice.step] == leavers[rank] { :bottom } else { upper_seat }
       effort(choice, home_of(guest, seat, rank, leavers.size))
         + heard[choice.step].cost(choice, guest, seat, song.tune(opening, choice.step))
     })
 
     for step in 0..song.length {
-      if not part.is_on_tune(step) { heard[step].add(opening, step, part.pitches[step]) }
+      if not part.is_on_tune(step) { heard[step].add_lower(opening, step, part.pitches[step]) }
     }
 
     arranged[leavers[rank]] = part
@@ -77,10 +83,10 @@ pub fn arrange(party: [Guest], opening: Opening) -> List<Part> {
 
 // From a higher start, at least as many guests are on lower parts at every point of the song.
 pub proof fn a_higher_start_is_no_poorer(party: [Guest], low: Opening, high: Opening, step: Step) {
-  require low <= high
+  require guests.lowest_opening(party) <= low <= high
   claim if arrange(party, low) returns lower and arrange(party, high) returns higher {
-    lower.count(part => part.pitches[step] < song.tune(low, step))
-      <= higher.count(part => part.pitches[step] < song.tune(high, step))
+    lower.count(part => part.pitches[step] < song.tune(part.opening, step))
+      <= higher.count(part => part.pitches[step] < song.tune(part.opening, step))
   }
 }
 
@@ -110,8 +116,24 @@ fn effort(choice: Choice, home: Int) -> Int {
   from_home * from_home / 3 + 2 * stride
 }
 
-// What's being sung on one step so far. However many guests have the tune, it counts as one voice.
-type Sound { by_pitch: [Int; 128] = [0; 128], by_role: [Int; 4] = [0; 4] }
+// What's being sung on one step so far. However many guests have the tune, it counts as one voice
+// in each octave.
+type Sound {
+  by_pitch: [Int; 128] = [0; 128],
+  by_role: [Int; 4] = [0; 4],
+  has_tune: Bool = false,
+  bass: Pitch? = none,  // The lowest of the lower parts. The low tune may be under it.
+}
+
+fn Sound.add_tune(edit self, opening: Opening, step: Step, sung: Pitch) {
+  if @by_pitch[sung] == 0 { @add(opening, step, sung) }
+  @has_tune = true
+}
+
+fn Sound.add_lower(edit self, opening: Opening, step: Step, sung: Pitch) {
+  @add(opening, step, sung)
+  @bass = min(@bass else sung, sung)
+}
 
 fn Sound.add(edit self, opening: Opening, step: Step, sung: Pitch) {
   role = song.role(opening, step, sung) else panic("every note that's sung is in its chord")
@@ -153,12 +175,9 @@ fn Sound.cost(self, choice: Choice, guest: Guest, seat: Seat, tune: Pitch) -> In
   if choice.role is :color and not (@has(:root) and @has(:third) and @has(:fifth)) { cost += 60 }
 
   // Once the tune is abandoned, the top voice picks up what it can of it in a lower octave.
-  if seat is :top and @by_pitch[tune] == 0 and (tune - choice.pitch) % 12 == 0 { cost -= 55 }
+  if seat is :top and not @has_tune and (tune - choice.pitch) % 12 == 0 { cost -= 55 }
 
-  bass = @by_pitch.find_where(voices => voices > 0)
-  if bass is some(lowest) and lowest != tune and choice.pitch < lowest {
-    cost += cost_under_bass(guest)
-  }
+  if @bass is some(lowest) and choice.pitch < lowest { cost += cost_under_bass(guest) }
 
   for other, voices in @by_pitch {
     if voices > 0 {

@@ -1,4 +1,5 @@
 import ./guests
+import ./parties { allowed_from }
 import ./pitch
 
 fn chord_at(arranged: [Part], step: song.Step) -> List<Pitch> {
@@ -76,7 +77,9 @@ test "the leap is that chord whatever ceilings a seed gives to its eight" {
 
 test "the usual start leaves at most one of any party on the tune" (party: List<Guest>) {
   if party.is_empty() { return }
-  holdouts = arrange(party, too_high_for(party)).count(part => part.escape is none)
+  opening = too_high_for(party)
+  if not guests.lowest_opening(party) <= opening <= 96 { return }  // The command refuses these.
+  holdouts = arrange(party, opening).count(part => part.escape is none)
   expect holdouts <= min(party.size - 1, 1)
 }
 
@@ -205,6 +208,40 @@ test "invited parties keep their notes, from every start" {
   expect checksum == 951_013_829
 }
 
-test "any party can be arranged from any start" (party: List<Guest>, opening: Opening) {
+test "any party can be arranged from any start" (drawn: List<Guest>, opening: Opening) {
+  party = allowed_from(opening, drawn)
   expect arrange(party, opening).map(part => part.guest) == party
+}
+
+type HighOpening = Int where 48 <= it <= 96
+
+fn with_low(party: [Guest], is_low: Bool) -> List<Guest> {
+  party.map(guest => Guest { ..guest, is_low })
+}
+
+test "a low guest gives up where they would without low from an octave down" (
+  party: List<Guest>,
+  opening: HighOpening,
+) {
+  plain = with_low(party, false)
+  (upper, lower) = (arrange(plain, opening), arrange(plain, opening - 12))
+  for at, part in arrange(party, opening) {
+    expect part.escape == if party[at].is_low { lower[at].escape } else { upper[at].escape }
+  }
+}
+
+fn check_all_low(party: [Guest], opening: HighOpening) {
+  expect arrange(with_low(party, true), opening).map(part => part.pitches)
+    == arrange(with_low(party, false), opening - 12).map(part => part.pitches)
+}
+
+test "a party that's all low has the notes that it would from an octave down" (
+  party: List<Guest>,
+  opening: HighOpening,
+) {
+  check_all_low(party, opening)
+}
+
+test "so does a party of close ceilings, from every start" {
+  check_all_low(guests.invite(1, each(2, 8)), each(48..=96))
 }

@@ -14,16 +14,20 @@ const usual_party_size = 8
 
 // Sings the birthday song, starting too high for everyone.
 data Options {
-  start: Text?,  // the opening note, from C2 to C7 (default: just too high for this party)
-  guest: List<Text>,  // a guest and their top note, as in Ann:A4 or "Uncle Bo:D5:tenor"
+  // the opening note, from C2 to C7, or from C3 with a low guest (default: just too high for this
+  // party)
+  start: Text?,
+  // a guest and their top note, as in Ann:A4 or "Uncle Bo:D5:tenor", or Dad:D4:low to take the tune
+  // an octave down
+  guest: List<Text>,
   invite: guests.Invitations?,  // how many guests the seed invites (default: 8, or 0 with --guest)
-  seed: Int = 1,  // chooses who is invited, and the quirks of their voices
-  out: cli.File?,  // where to save the sound (default: too-high.wav)
+  seed: Int = 1,                // chooses who is invited, and the quirks of their voices
+  out: cli.File?,               // where to save the sound (default: too-high.wav)
 }
 
 Options is cli.Cli {
   start as "-s --start NOTE",
-  guest as "-g --guest NAME:CEILING[:VOICE]",
+  guest as "-g --guest NAME:CEILING[:VOICE][:low]",
   invite as "-n --invite COUNT",
   out as "-o --out FILE"
 }
@@ -59,9 +63,19 @@ fn gather_party(options: Options) -> List<Guest> {
 }
 
 fn choose_opening(start: Text?, party: [Guest]) -> Opening {
-  name = start else return harmony.too_high_for(party)
-  if pitch.parse(name) is some(note) and Opening.of(note) is some(opening) { return opening }
-  fail cli.invalid("too-high", "--start is a note from C2 to C7, such as C4, F#3 or Bb3")
+  lowest = guests.lowest_opening(party)
+  from = pitch.name(lowest)
+  name = start else {
+    usual = harmony.too_high_for(party)
+    if lowest <= usual <= 96 { return usual }
+    fail cli.invalid(
+      "too-high",
+      "this party's default start isn't from {from} to C7, so give --start",
+    )
+  }
+
+  if pitch.parse(name) is some(note) and lowest <= note <= 96 { return note }
+  fail cli.invalid("too-high", "--start is a note from {from} to C7, such as C4, F#3 or Bb3")
 }
 
 // If the path can't be looked at, it's for the save to say why.

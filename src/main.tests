@@ -210,6 +210,37 @@ test "a mistake in the options is explained" with scenarios {
   })
 }
 
+test "with a low guest, a start that isn't from C3 to C7 is refused" with scenarios {
+  with_tool(() => {
+    for start in ["B2", "C2", "C#7", "H4"] {
+      expect is_refused("-s {start} -g Mom:D5 -g Dad:D4:low", "--start is a note from C3 to C7")
+    }
+
+    // These would start on B2 and C#7.
+    for party in ["-g Tom:Bb3 -g Dad:D4:low", "-g Mia:C7:low"] {
+      expect is_refused(party, "default start isn't from C3 to C7, so give --start")
+    }
+
+    expect read_file_bytes("too-high.wav") is none
+  })
+}
+
+test "with a low guest, any start from C3 to C7 is taken" {
+  opening = each(48..=96)
+  expect choose_opening(pitch.name(opening), [guests.parse("Dad:D4:low")]) == opening
+}
+
+test "the default start goes by reach" {
+  (typed, start) = each(
+    ("Dad:D4:tenor:low Mom:E5", "Eb4"),
+    ("Mom:D5 Bo:G4:low", "Eb4"),
+    ("Tom:B3 Dad:D4:low", "C3"),
+    ("Mia:B6:low", "C7"),
+  )
+
+  expect pitch.name(choose_opening(none, typed.words().map(text => guests.parse(text)))) == start
+}
+
 test "a file that can't be saved is an error" with scenarios {
   with_tool(() => {
     expect run_command("-g Mia:C7 -o nowhere/song.wav") == CommandResult {

@@ -1,12 +1,13 @@
-// What one guest sings. This module holds the rules, and the caller supplies the taste.
+// What one guest sings. This module holds the rules, and the caller supplies the taste. The opening
+// and the tune here are the guest's own, so a low guest follows the same rules as any other.
 import ./guests { Guest }
 import ./pitch { Ceiling, Opening, Pitch }
 import ./song { Step }
 
 pub type Part {
   pub readonly guest: Guest,
-  pub readonly opening: Opening,
-  pub readonly escape: Step?,  // The note on which the guest gives up, if there is one.
+  pub readonly opening: Opening,  // The guest's own, which is an octave down if they're low.
+  pub readonly escape: Step?,     // The note on which the guest gives up, if there is one.
   pub readonly pitches: [Pitch; song.length],
 }
   // No note is above the ceiling.
@@ -168,6 +169,6 @@ pub proof fn a_landing_is_consonant(part: Part) {
 
 // No two guests are ever a semitone apart, in any octave, which is the harshest of clashes.
 pub proof fn no_two_parts_grate(one: Part, other: Part, step: Step) {
-  require one.opening == other.opening
+  require (one.opening - other.opening).abs() is 0 | 12
   claim (one.pitches[step] - other.pitches[step]).floor_mod(12) != 1
 }

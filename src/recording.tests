@@ -1,6 +1,7 @@
 import ./guests
 import ./harmony
 import ./listening { excerpt, heard_pitch, level, level_around, level_at, peak, treble }
+import ./parties { allowed_from }
 import ./pitch { Opening }
 import ./song
 
@@ -145,7 +146,7 @@ test "no guest clicks, whatever their voice, the opening and the seed" (
   set_time_limit(120s)
 
   // Alone and with no room, there's nothing to hide a click behind.
-  samples = sing(harmony.arrange([guest], opening), 0, seed)
+  samples = sing(harmony.arrange(allowed_from(opening, [guest]), opening), 0, seed)
   expect peak(treble(samples)) < 0.001 * peak(samples) / peak_level
 }
 

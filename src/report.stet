@@ -1,6 +1,6 @@
 // The printout that tells who gave up where.
 import ./parts { Part }
-import ./pitch { Opening }
+import ./pitch
 import ./song { Step }
 
 pub fn tell(arranged: [Part]) -> Text {
@@ -12,12 +12,16 @@ pub fn tell(arranged: [Part]) -> Text {
   }
 
   var lines: List<Text> = ["{beginning(starter)}, and {company}."]
+  low = arranged.filter(part => part.guest.is_low)
+  if low.first() is some(first) {
+    names = low.map(part => part.guest.name).join(", ")
+    lines.push("Taking the tune an octave down, from {pitch.name(first.opening)}: {names}.")
+  }
+
   for step in 0..song.length {
     leavers = leavers_at(arranged, step)
-    if not leavers.is_empty() { lines.push(place(starter.opening, step)) }
-    for part in leavers {
-      lines.push("  {who(part)} gives up and slides down to {pitch.name(part.pitches[step])}.")
-    }
+    if not leavers.is_empty() { lines.push(place(starter, step)) }
+    for part in leavers { lines.push(giving_up(part, step)) }
   }
 
   lines.push(ending(arranged))
@@ -35,11 +39,11 @@ spec fn leaves_tune_at(part: Part, step: Step) -> Bool {
   sings_tune_before(part, step) and part.pitches[step] != song.tune(part.opening, step)
 }
 
-// Returns those who give up on this note, from the lowest ceiling to the highest.
+// Returns those who give up on this note, from the lowest reach to the highest.
 fn leavers_at(arranged: [Part], step: Step) -> List<Part> {
   claim is_permutation(result, arranged.filter(part => leaves_tune_at(part, step)))
 
-  arranged.filter(part => part.escape == step).sorted_by(part => part.guest.ceiling)
+  arranged.filter(part => part.escape == step).sorted_by(part => part.guest.reach())
 }
 
 fn holdouts_of(arranged: [Part]) -> List<Part> {
@@ -58,9 +62,15 @@ fn who(part: Part) -> Text {
   "{part.guest.name} (ceiling {pitch.name(part.guest.ceiling)})"
 }
 
-fn place(opening: Opening, step: Step) -> Text {
+// The heading names the upper octave's note, so a low guest's line names their own.
+fn giving_up(part: Part, step: Step) -> Text {
+  missed = if part.guest.is_low { " on {pitch.name(song.tune(part.opening, step))}" } else { "" }
+  "  {who(part)} gives up{missed} and slides down to {pitch.name(part.pitches[step])}."
+}
+
+fn place(starter: Part, step: Step) -> Text {
   note = song.notes[step]
-  tune = pitch.name(song.tune(opening, step))
+  tune = pitch.name(song.tune(starter.opening, step) + starter.guest.shift())
   match step {
     0 => "Line 1, on the very first note, {tune}:"
     _ if step == song.leap => "Line {note.line}, at the great leap to {tune}:"
@@ -70,7 +80,11 @@ fn place(opening: Opening, step: Step) -> Text {
 
 fn ending(arranged: [Part]) -> Text {
   holdouts = holdouts_of(arranged).map(part => who(part))
-  if holdouts.size == arranged.size { return "Nobody gives up. It's plain unison throughout." }
+  if holdouts.size == arranged.size {
+    is_mixed = 0 < arranged.count(part => part.guest.is_low) < arranged.size
+    return "Nobody gives up. It's plain {if is_mixed { "octaves" } else { "unison" }} throughout."
+  }
+
   match holdouts {
     [] => "Nobody is left on the tune. It was too high for everyone."
     [alone] => "{alone} is still up there, alone, at the end."

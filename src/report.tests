@@ -2,7 +2,9 @@ import random
 import ./curves
 import ./guests { Guest }
 import ./harmony
+import ./parties { allowed_from }
 import ./phrasing
+import ./pitch { Opening }
 
 fn tell_of(opening: Opening, party: [Str]) -> Text {
   tell(harmony.arrange(party.map(guest => guests.parse(guest)), opening))
@@ -78,6 +80,36 @@ test "nobody gives up on a tune that's under their floor" {
     """
 }
 
+test "low guests are listed second, and the ending says whether it's octaves or unison" {
+  expect tell_of(60, ["Mom:D5", "Dad:C4:low"]) == """
+    Mom starts the song on C4, and one guest politely joins in.
+    Taking the tune an octave down, from C3: Dad.
+    Nobody gives up. It's plain octaves throughout.
+    """
+  expect tell_of(48, ["Abe:C4:bass:low", "Dad:D4:low"]) == """
+    Dad starts the song on C2, and one guest politely joins in.
+    Taking the tune an octave down, from C2: Abe, Dad.
+    Nobody gives up. It's plain unison throughout.
+    """
+}
+
+test "a heading names the upper octave's note, and a low guest's line names their own" {
+  expect tell_of(67, ["Mia:G5", "Ted:G4:low", "Grandpa:B3:low"]) == """
+    Mia starts the song on G4, and 2 guests politely join in.
+    Taking the tune an octave down, from G3: Ted, Grandpa.
+    Line 1, where "to" climbs to C5:
+      Grandpa (ceiling B3) gives up on C4 and slides down to C3.
+    Still on the tune at the end: Mia (ceiling G5), Ted (ceiling G4).
+    """
+  expect tell_of(76, ["Ted:D4:tenor:low"]) == """
+    Ted tries to start the song on E4 but only reaches D4, and nobody joins in.
+    Taking the tune an octave down, from E4: Ted.
+    Line 1, on the very first note, E5:
+      Ted (ceiling D4) gives up on E4 and slides down to A3.
+    Nobody is left on the tune. It was too high for everyone.
+    """
+}
+
 test "each guest is listed once, where their notes leave the tune" (seed: Int, opening: Opening) {
   arranged = harmony.arrange(guests.invite(seed, 8), opening)
   printout = tell(arranged)
@@ -108,27 +140,40 @@ table heading(step: Int) -> Str {
   else => "(nobody can give up here)"
 }
 
+fn octave_down(guest: Guest) -> Int { 12 * Int(guest.is_low) }
+
 // Works out all but the first line from the notes alone, without looking at any part's escape.
 fn model(arranged: [Part], opening: Opening) -> Text {
   var text = "", on_tune = copy arranged
+  low = arranged.filter(part => part.guest.is_low).map(part => part.guest.name)
+  if not low.is_empty() {
+    text.add("Taking the tune an octave down, from {pitch.name(opening - 12)}: {low.join(", ")}.\n")
+  }
+
   for step in 0..song.length {
     tune = song.tune(opening, step)
-    if on_tune.any(part => part.pitches[step] != tune) {
+    if on_tune.any(part => part.pitches[step] != tune - octave_down(part.guest)) {
       text.add("{heading(step)} {pitch.name(tune)}:\n")
     }
 
-    for ceiling in 48..=96 {
+    for reach in 48..=108 {
       for part in on_tune {
-        if part.guest.ceiling != ceiling or part.pitches[step] == tune { continue }
-        text.add("  {part.guest.name} (ceiling {pitch.name(ceiling)}) gives up")
+        down = octave_down(part.guest)
+        if part.guest.ceiling + down != reach or part.pitches[step] == tune - down { continue }
+        text.add("  {part.guest.name} (ceiling {pitch.name(part.guest.ceiling)}) gives up")
+        if part.guest.is_low { text.add(" on {pitch.name(tune - 12)}") }
         text.add(" and slides down to {pitch.name(part.pitches[step])}.\n")
       }
     }
 
-    on_tune.retain(part => part.pitches[step] == tune)
+    on_tune.retain(part => part.pitches[step] == tune - octave_down(part.guest))
   }
 
   left = on_tune.map(part => "{part.guest.name} (ceiling {pitch.name(part.guest.ceiling)})")
+  if left.size == arranged.size and not low.is_empty() and low.size != arranged.size {
+    return text + "Nobody gives up. It's plain octaves throughout."
+  }
+
   if left.size == arranged.size {
     return text + "Nobody gives up. It's plain unison throughout."
   }
@@ -158,10 +203,11 @@ fn check_against_model(party: [Guest], opening: Opening) {
 
   highest = party.filter(guest => party.all(other => other.ceiling <= guest.ceiling))
   expect highest.any(guest => {
-    start = if opening <= guest.ceiling {
-      "starts the song on {pitch.name(opening)}"
+    own = opening - octave_down(guest)
+    start = if own <= guest.ceiling {
+      "starts the song on {pitch.name(own)}"
     } else {
-      "tries to start the song on {pitch.name(opening)} but only reaches {pitch.name(guest.ceiling)}"
+      "tries to start the song on {pitch.name(own)} but only reaches {pitch.name(guest.ceiling)}"
     }
 
     printout == "{guest.name} {start}, and {company}.\n{rest}"
@@ -173,11 +219,16 @@ test "any party's printout agrees with a plain model" (
   others: List<Guest>,
   opening: Opening,
 ) {
-  check_against_model([first] + others, opening)
+  check_against_model(allowed_from(opening, [first] + others), opening)
 }
 
 test "the largest invited party's printout agrees with the model, from every start" {
   check_against_model(guests.invite(1, 25), each(36..=96))
+}
+
+test "the printout of a party in two octaves agrees with the model, from every start" {
+  typed = ["Mom:D5", "Dad:D4:low", "Gran:C5", "Bo:G4:low", "Grandpa:C4:low", "Mia:G5", "Abe:F4"]
+  check_against_model(typed.map(text => guests.parse(text)), each(48..=96))
 }
 
 test "guests who have the same name and ceiling are each listed" {
@@ -198,8 +249,10 @@ test "whatever note the printout leaves a guest on, their voice holds it there" 
   others: guests.Invitations,
   ceiling: pitch.Ceiling,
   opening: Opening,
+  is_low: Bool,
 ) {
-  party = guests.invite(seed, others) + [Guest { name: "Zed", ceiling, voice: :alto }]
+  zed = Guest { name: "Zed", ceiling, voice: :alto, is_low }
+  party = guests.invite(seed, others) + allowed_from(opening, [zed])
   arranged = harmony.arrange(party, opening)
   printout = tell(arranged)
   lines = printout.lines()

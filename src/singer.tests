@@ -1,5 +1,6 @@
 import ./guests { Guest }
 import ./harmony
+import ./parties { allowed_from }
 import ./pitch { Opening }
 import ./song
 
@@ -63,7 +64,7 @@ test "every note of a part is reached, and nothing jumps" (
   seed: Int,
 ) {
   var rng = random.new(seed)
-  arranged = harmony.arrange([guest], opening)
+  arranged = harmony.arrange(allowed_from(opening, [guest]), opening)
   frames = perform(phrasing.plan(arranged, 0, edit rng), guest.ceiling, edit rng)
   for step, note in song.notes {
     frame = frames[curves.frame_at(song.onset(step) + 0.88 * note.seconds)]
@@ -85,7 +86,7 @@ test "any guest in any party reaches their notes, and moves smoothly" (
   seed: Int,
 ) {
   var rng = random.new(seed)
-  arranged = harmony.arrange(guests.invite(seed, others) + [guest], opening)
+  arranged = harmony.arrange(guests.invite(seed, others) + allowed_from(opening, [guest]), opening)
   frames = perform(phrasing.plan(arranged, others, edit rng), guest.ceiling, edit rng)
   for step, note in song.notes {
     frame = frames[curves.frame_at(song.onset(step) + 0.88 * note.seconds)]

@@ -55,4 +55,10 @@ Nobody gives up. It's plain unison throughout.
 Saved too-high.wav.
 END
 
+# A party that's all low sounds just as it would without `low` from an octave down.
+"$PROGRAM" -s F4 -g Dad:D4:low -g Abe:A3:low -g Bo:G4:low -g Ted:G4:low -o all-low.wav > /dev/null
+"$PROGRAM" -s F3 -g Dad:D4 -g Abe:A3 -g Bo:G4 -g Ted:G4 -o none-low.wav > /dev/null
+cmp all-low.wav none-low.wav
+
 "$PROGRAM" --help | grep -q usage
+"$PROGRAM" --help | grep -q 'Dad:D4:low'
