@@ -196,6 +196,52 @@ test "the seed passes over a guest who's been named, and takes the next" with sc
   })
 }
 
+test "a low guest may give up, or start the song and outlast the others" with scenarios {
+  set_time_limit(120s)
+  with_tool(() => {
+    expect run_command("-g Dad:D4:tenor:low -g Mom:E5").stdout == """
+      Mom starts the song on Eb4, and one guest politely joins in.
+      Taking the tune an octave down, from Eb3: Dad.
+      Line 3, at the great leap to Eb5:
+        Dad (ceiling D4) gives up on Eb4 and slides down to Ab3.
+      Mom (ceiling E5) is still up there, alone, at the end.
+      Saved too-high.wav.
+
+      """
+    expect run_command("-g Mom:D5 -g 'Uncle Bo:G4:low'").stdout == """
+      Uncle Bo starts the song on Eb3, and one guest politely joins in.
+      Taking the tune an octave down, from Eb3: Uncle Bo.
+      Line 3, at the great leap to Eb5:
+        Mom (ceiling D5) gives up and slides down to Ab4.
+      Uncle Bo (ceiling G4) is still up there, alone, at the end.
+      Saved too-high.wav.
+
+      """
+
+    // Bo is heard alone on his own opening note, and then Mom joins in an octave above him.
+    sound = play_saved("too-high.wav")
+    expect heard_pitch(excerpt(sound, 0, 0.3, 0.08)) is some(heard)
+      and heard.is_near(note_named("Eb3"), 0.4)
+    for (step, from, name) in [(0, 1.2, "Eb4"), (song.leap, 2.2, "Eb4"), (song.leap, 2.2, "Ab4")] {
+      expect share_of(excerpt(sound, step, from, 0.6), name) > 0.15
+    }
+  })
+}
+
+test "the seed's guest isn't low, though the named one is" with scenarios {
+  with_tool(() => {
+    expect run_command("-s Eb4 -g Dad:E4:low -n 1").stdout == """
+      Dad starts the song on Eb3, and one guest politely joins in.
+      Taking the tune an octave down, from Eb3: Dad.
+      Line 3, at the great leap to Eb5:
+        Uncle Rufus (ceiling B4) gives up and slides down to Ab3.
+      Dad (ceiling E4) is still up there, alone, at the end.
+      Saved too-high.wav.
+
+      """
+  })
+}
+
 test "a mistake in the options is explained" with scenarios {
   with_tool(() => {
     expect is_refused("--start H4", "--start is a note from C2 to C7")

@@ -43,12 +43,15 @@ spec fn follows_rules(
 
 pub fn Part.is_on_tune(self, step: Step) -> Bool { step < (@escape else song.length) }
 
-// Returns the position of whoever starts the song, who is naturally the one with the highest voice.
+// Returns the position of whoever starts the song, who is naturally the one with the highest reach.
 pub fn find_starter(arranged: [Part]) -> Int {
   claim 0 <= result < arranged.size
-  claim every part in arranged { part.guest.ceiling <= arranged[result].guest.ceiling }
+  claim every part in arranged { part.guest.reach() <= arranged[result].guest.reach() }
 
-  arranged.find_max_by(part => part.guest.ceiling) else panic("a party has at least one guest")
+  // Of equal starters, the first in the party wins.
+  claim every part in arranged[..result] { part.guest.reach() < arranged[result].guest.reach() }
+
+  arranged.find_max_by(part => part.guest.reach()) else panic("a party has at least one guest")
 }
 
 pub fn find_escape(opening: Opening, ceiling: Ceiling) -> Step? {

@@ -110,6 +110,11 @@ test "a heading names the upper octave's note, and a low guest's line names thei
     """
 }
 
+test "of two guests with the same reach, the first starts, on their own note" {
+  expect tell_of(67, ["Mia:G5", "Ted:G4:low"]).starts_with("Mia starts the song on G4,")
+  expect tell_of(67, ["Ted:G4:low", "Mia:G5"]).starts_with("Ted starts the song on G3,")
+}
+
 test "each guest is listed once, where their notes leave the tune" (seed: Int, opening: Opening) {
   arranged = harmony.arrange(guests.invite(seed, 8), opening)
   printout = tell(arranged)
@@ -201,17 +206,18 @@ fn check_against_model(party: [Guest], opening: Opening) {
     else => "{party.size - 1} guests politely join in"
   }
 
-  highest = party.filter(guest => party.all(other => other.ceiling <= guest.ceiling))
-  expect highest.any(guest => {
-    own = opening - octave_down(guest)
-    start = if own <= guest.ceiling {
-      "starts the song on {pitch.name(own)}"
-    } else {
-      "tries to start the song on {pitch.name(own)} but only reaches {pitch.name(guest.ceiling)}"
-    }
+  starter = party.filter(guest => party.all(other => {
+    other.ceiling + octave_down(other) <= guest.ceiling + octave_down(guest)
+  }))[0]
 
-    printout == "{guest.name} {start}, and {company}.\n{rest}"
-  })
+  own = opening - octave_down(starter)
+  start = if own <= starter.ceiling {
+    "starts the song on {pitch.name(own)}"
+  } else {
+    "tries to start the song on {pitch.name(own)} but only reaches {pitch.name(starter.ceiling)}"
+  }
+
+  expect printout == "{starter.name} {start}, and {company}.\n{rest}"
 }
 
 test "any party's printout agrees with a plain model" (
