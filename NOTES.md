@@ -1,7 +1,10 @@
 # Notes
 
 ## Open questions about the spec
-None.
+- **What counts as a muddy clash against the low tune?** A second, or anything narrower than a fifth
+  whose lower note is under C3. It's avoided whenever the guest has another note, with one exception:
+  whoever has the bass line still lands on the root, as a lone guest always has. So with
+  `-s C4 -g Abe:C4 -g Dad:D4:low`, Abe lands on Bb2, a third under Dad's D3.
 
 ## Rules that must always hold
 1. Nobody ever sings above their ceiling, not even in a slide or a waver. A note that's right at the
@@ -32,7 +35,8 @@ None.
 - `--start` and the printout's headings name the upper octave's note, even if everyone is low. Under
   a heading, guests go from the lowest reach to the highest, with ties in the party's order.
 - The harmony suits the tune in whichever octaves are still being sung, with no muddy clashes
-  against the low one. A lower part may lie above the low tune, or share its notes.
+  against the low one. A lower part may lie above the low tune, or share its notes. A party that's
+  all low is harmonized just as it would be from an octave down.
 - A guest only gives up on a note that's the highest yet, so there are five places for it: the first
   note, "birth-" and "to" in line 1, "to" in line 2, and the leap.
 - The floor is E2 for a bass, B2 for a tenor, F3 for an alto and A3 for a treble, or an octave under

@@ -52,9 +52,12 @@ pub fn arrange(party: [Guest], opening: Opening) -> List<Part> {
   leavers.sort_by(at => (bass_line[song.length - 1] != at, party[at].ceiling, Int(party[at].voice)))
 
   var heard = [Sound {}; song.length]
+  is_mixed = 0 < party.count(guest => guest.is_low) < party.size
   for part in arranged {
     for step in 0..song.length {
-      if part.is_on_tune(step) { heard[step].add_tune(opening, step, part.pitches[step]) }
+      if not part.is_on_tune(step) { continue }
+      heard[step].add_tune(opening, step, part.pitches[step])
+      if is_mixed and part.guest.is_low { heard[step].low_tune = part.pitches[step] }
     }
   }
 
@@ -122,7 +125,8 @@ type Sound {
   by_pitch: [Int; 128] = [0; 128],
   by_role: [Int; 4] = [0; 4],
   has_tune: Bool = false,
-  bass: Pitch? = none,  // The lowest of the lower parts. The low tune may be under it.
+  low_tune: Pitch? = none,  // A party that's all low has none, since it's just a lower party.
+  bass: Pitch? = none,      // The lowest of the lower parts. The low tune may be under it.
 }
 
 fn Sound.add_tune(edit self, opening: Opening, step: Step, sung: Pitch) {
@@ -169,9 +173,18 @@ fn cost_under_bass(guest: Guest) -> Int {
   if guest.floor() > guest.ceiling - 24 { 500 } else { 80 }
 }
 
+// The low tune runs among the lower parts, where a rough interval would blur it. That outweighs any
+// other cost, except that the bass line may still land on its root.
+fn Sound.cost_of_mud(self, choice: Choice, seat: Seat) -> Int {
+  low = @low_tune else return 0
+  if seat is :bottom and choice.is_landing and choice.role is :root { return 0 }
+  if roughness(min(low, choice.pitch), (low - choice.pitch).abs()) > 0 { 1_000_000 } else { 0 }
+}
+
 fn Sound.cost(self, choice: Choice, guest: Guest, seat: Seat, tune: Pitch) -> Int {
-  if seat is :bottom { return cost_at_bottom(choice.role) }
-  var cost = cost_of_role(choice.role, @has(choice.role)) + 24 * @by_pitch[choice.pitch]
+  var cost = @cost_of_mud(choice, seat)
+  if seat is :bottom { return cost + cost_at_bottom(choice.role) }
+  cost += cost_of_role(choice.role, @has(choice.role)) + 24 * @by_pitch[choice.pitch]
   if choice.role is :color and not (@has(:root) and @has(:third) and @has(:fifth)) { cost += 60 }
 
   // Once the tune is abandoned, the top voice picks up what it can of it in a lower octave.

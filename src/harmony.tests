@@ -245,3 +245,101 @@ test "a party that's all low has the notes that it would from an octave down" (
 test "so does a party of close ceilings, from every start" {
   check_all_low(guests.invite(1, each(2, 8)), each(48..=96))
 }
+
+const family: List<Guest> = "Dad:D4:low Grandpa:C4:low Bo:G4:low Mom:D5 Gran:C5 Mia:E5".words()
+  .map(text => guests.parse(text))
+
+test "a family with its men low holds together until the leap, and then opens on its root" {
+  expect pitch.name(too_high_for(family)) == "F4"
+  check_leap(family)
+  arranged = arrange(family, 65)
+  for step in 0..song.leap {
+    expect chord_at(arranged, step) == [song.tune(53, step), song.tune(65, step)]
+  }
+
+  expect arranged.filter(part => part.escape != song.leap).map(part => part.guest.name) == ["Bo"]
+  expect arranged[2].escape is none
+  expect chord_at(arranged, song.leap).map(sung => pitch.name(sung)).join(" ")
+    == "Bb2 F3 Bb3 D4 F4 Bb4"
+}
+
+// A second clashes anywhere, and under C3 so does anything narrower than a fifth.
+fn is_muddy(one: Int, other: Int) -> Bool {
+  0 < (one - other).abs() <= if min(one, other) < 48 { 6 } else { 2 }
+}
+
+fn has_clear_note(part: Part, step: Step, low: Pitch) -> Bool {
+  for sung in parts.lowest_comfortable(part.guest)..=part.guest.ceiling - 4 {
+    role = song.role(part.opening, step, sung) else continue
+    if sung >= song.tune(part.opening, step) or (part.escape == step and role is :color) {
+      continue
+    }
+
+    if not is_muddy(low, sung) { return true }
+  }
+
+  false
+}
+
+fn check_low_tune_is_clear(party: [Guest], opening: HighOpening) {
+  arranged = arrange(party, opening)
+  for step in 0..song.length {
+    if not arranged.any(part => part.guest.is_low and part.is_on_tune(step)) { continue }
+    low = song.tune(opening - 12, step)
+    for at, part in arranged {
+      lands_on_root = part.escape == step and song.role(opening, step, part.pitches[step]) == :root
+      if lands_on_root and find_bass(arranged, step) == at { continue }
+      expect not (is_muddy(low, part.pitches[step]) and has_clear_note(part, step, low))
+    }
+  }
+}
+
+test "nobody muddies the low tune if they have a clear note" (
+  others: List<Guest>,
+  his: pitch.Ceiling,
+  hers: pitch.Ceiling,
+  opening: HighOpening,
+) {
+  dad = Guest { name: "Dad", ceiling: his, voice: :bass, is_low: true }
+  mom = Guest { name: "Mom", ceiling: hers, voice: :alto }
+  check_low_tune_is_clear(others + [dad, mom], opening)
+}
+
+test "nor does the family, however many join them, from any start" {
+  check_low_tune_is_clear(family + guests.invite(1, each(0, 25)), each(48..=96))
+}
+
+test "the bass line leaves a root that's a muddy third under the low tune" {
+  party = ["Mom:D5", "Dad:D4:low", "Grandpa:A3:low"].map(text => guests.parse(text))
+  expect chord_at(arrange(party, 60), 18).map(sung => pitch.name(sung)).join(" ") == "F2 D3 D4"
+}
+
+test "under the low tune too, the only one to give up lands on the root, if one is comfortable" {
+  (voice, is_low) = (each(guests.Voice.all), each(false, true))
+  for ceiling in 48..=83 {
+    ann = Guest { name: "Ann", ceiling, voice, is_low }
+    party: List<Guest> = [ann, guests.parse("Bo:C7:low"), guests.parse("Mia:C7")]
+    for opening in max(ann.reach() - 11, 48)..=min(ann.reach() + 12, 84) {
+      part = arrange(party, opening)[0]
+      step = part.escape else panic("the leap is too high")
+      expect song.role(opening, step, part.pitches[step]) == :root
+        or song.pitch_from(opening, step, :root, parts.lowest_comfortable(ann)) > ceiling - 4
+    }
+  }
+}
+
+test "a child stays above the bass line, even if the low tune is under it" {
+  opening = each(55..=85)
+  for his in 62..=80 {
+    for hers in 62..=80 {
+      ted = Guest { name: "Ted", ceiling: his, voice: :bass }
+      mia = Guest { name: "Mia", ceiling: hers, voice: :treble }
+      if his - 24 > mia.floor() { continue }
+      arranged = arrange([mia, ted, guests.parse("Bo:C7:low")], opening)
+      for step in 0..song.length {
+        if arranged[1].is_on_tune(step) or arranged[1].pitches[step] > hers - 4 { continue }
+        expect arranged[0].pitches[step] >= arranged[1].pitches[step]
+      }
+    }
+  }
+}
