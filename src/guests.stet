@@ -22,7 +22,11 @@ pub fn Guest.shift(self) -> Int {
 }
 
 // The highest note of the upper octave that the guest can follow.
-pub fn Guest.reach(self) -> Pitch { @ceiling + @shift() }
+pub fn Guest.reach(self) -> Pitch {
+  claim result == if @is_low { @ceiling + 12 } else { @ceiling }
+
+  @ceiling + @shift()
+}
 
 // Everyone's own opening has to be C2 or above.
 pub fn lowest_opening(party: [Guest]) -> Opening {

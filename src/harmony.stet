@@ -91,6 +91,44 @@ pub proof fn a_higher_start_is_no_poorer(party: [Guest], low: Opening, high: Ope
     lower.count(part => part.pitches[step] < song.tune(part.opening, step))
       <= higher.count(part => part.pitches[step] < song.tune(part.opening, step))
   }
+
+  // It's so guest by guest.
+  prove if arrange(party, low) returns lower and arrange(party, high) returns higher {
+    every at in 0..party.size {
+      if lower[at].pitches[step] < song.tune(lower[at].opening, step) {
+        higher[at].pitches[step] < song.tune(higher[at].opening, step)
+      }
+    }
+  }
+}
+
+// A guest who's low gives up exactly where they would without `low` from an octave down, whoever
+// else is there.
+pub proof fn being_low_is_starting_lower(
+  party: [Guest],
+  others: [Guest],
+  opening: Opening,
+  at: Int,
+  place: Int,
+) {
+  require opening >= 48, opening - 12 >= guests.lowest_opening(others)
+  require 0 <= at < party.size, 0 <= place < others.size
+  require party[at].is_low, others[place] == Guest { ..party[at], is_low: false }
+  claim if arrange(party, opening) returns low and arrange(others, opening - 12) returns plain {
+    low[at].escape == plain[place].escape
+  }
+}
+
+// Those on the tune sing one pitch, and the low ones sing exactly an octave under it.
+pub proof fn the_tune_is_in_strict_octaves(party: [Guest], opening: Opening, step: Step) {
+  require opening >= guests.lowest_opening(party)
+  claim if arrange(party, opening) returns arranged {
+    every part in arranged {
+      if part.is_on_tune(step) {
+        part.pitches[step] == song.tune(opening, step) - if part.guest.is_low { 12 } else { 0 }
+      }
+    }
+  }
 }
 
 // Of those who have given up by this step, the bass line goes to whoever can get lowest. That

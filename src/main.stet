@@ -63,6 +63,9 @@ fn gather_party(options: Options) -> List<Guest> {
 }
 
 fn choose_opening(start: Text?, party: [Guest]) -> Opening {
+  // With any low guest the start is C3 or above, whether it's chosen or the default.
+  claim if succeeds and party.any(guest => guest.is_low) { result >= 48 }
+
   lowest = guests.lowest_opening(party)
   from = pitch.name(lowest)
   name = start else {

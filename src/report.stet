@@ -42,6 +42,7 @@ spec fn leaves_tune_at(part: Part, step: Step) -> Bool {
 // Returns those who give up on this note, from the lowest reach to the highest.
 fn leavers_at(arranged: [Part], step: Step) -> List<Part> {
   claim is_permutation(result, arranged.filter(part => leaves_tune_at(part, step)))
+  claim every at in 1..result.size { result[at - 1].guest.reach() <= result[at].guest.reach() }
 
   arranged.filter(part => part.escape == step).sorted_by(part => part.guest.reach())
 }
