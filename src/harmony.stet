@@ -24,10 +24,12 @@ pub fn too_high_for(party: [Guest]) -> Pitch {
   // The reaches are sorted, so each count is settled by splitting them at the runner-up.
   spec top = reaches[runner_up]
   prove reaches.count(each => each > top) <= reaches.size - runner_up - 1 by {
+    // Nobody up to the runner-up is higher.
     count_join(reaches[..runner_up + 1], reaches[runner_up + 1..], each => each > top)
   }
 
   prove reaches.count(each => each >= top) >= reaches.size - runner_up by {
+    // Everyone from the runner-up on is as high.
     count_join(reaches[..runner_up], reaches[runner_up..], each => each >= top)
   }
 
