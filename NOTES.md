@@ -1,10 +1,11 @@
 # Notes
 
 ## Open questions about the spec
-- **What counts as a muddy clash against the low tune?** A second, or anything narrower than a fifth
-  whose lower note is under C3. It's avoided whenever the guest has another note, with one exception:
-  whoever has the bass line still lands on the root, as a lone guest always has. So with
-  `-s C4 -g Abe:C4 -g Dad:D4:low`, Abe lands on Bb2, a third under Dad's D3.
+- **Should a low guest come up if the leap would then be too high for them?** The ticket on coming
+  up makes no exception for that, but it would break rule 4, so they stay low, under their floor.
+  With `-g Gran:C5 -g Bo:G4:low`, Bo comes up from any start up to G3. From Ab3, A3 or Bb3 he'd come
+  up and give up at the leap, and yet from B3 he'd stay low and never give up. So from those three
+  he still growls. If he should come up there too, rule 4 needs an exception.
 
 ## Rules that must always hold
 1. Nobody ever sings above their ceiling, not even in a slide or a waver. A note that's right at the
@@ -23,12 +24,21 @@
 8. Being low is just singing from an octave lower. A low guest gives up exactly where they would
    without `low` from a start an octave down, and a party that's all low gives the very same sound
    file as it would from there.
+9. A guest who comes up sounds exactly as if `low` had been left off: from the same start, it's the
+   very same sound file.
 
 ## Other rules that a user would notice
 - Any voice may be low, and it's still guessed from the ceiling. Invited guests are never low.
 - A guest's reach is their ceiling, plus an octave if they're low. The default start goes by reach.
 - With any low guest, a start that isn't from C3 to C7 is a mistake in the options, even if it's the
   default.
+- A low guest comes up if their own opening is under their floor, someone in the party wasn't typed
+  as low, and the whole tune in the upper octave is within their ceiling. So coming up never changes
+  who gives up, or where.
+- The default start and the limits of C3 to C7 go by `low` as it was typed. In every other rule, a
+  guest who comes up counts as not low.
+- Those who come up are listed in the party's order, with the opening in both octaves, on a line
+  after the one for those who stay low. Either line is left out if it would list nobody.
 - The guest with the highest reach starts the song, or the first in the party if several tie, and
   sings its first moment alone. If their own opening note is too high even for them, they only reach
   their ceiling, and the printout says so.
@@ -37,10 +47,12 @@
 - The harmony suits the tune in whichever octaves are still being sung, with no muddy clashes
   against the low one. A lower part may lie above the low tune, or share its notes. A party that's
   all low is harmonized just as it would be from an octave down.
+- A muddy clash is a second, or anything narrower than a fifth whose lower note is under C3. It's
+  avoided whenever the guest has another note, except that the bass line still lands on its root.
 - A guest only gives up on a note that's the highest yet, so there are five places for it: the first
   note, "birth-" and "to" in line 1, "to" in line 2, and the leap.
 - The floor is E2 for a bass, B2 for a tenor, F3 for an alto and A3 for a treble, or an octave under
-  the ceiling if that's lower. It doesn't apply to the tune, or to slides and vibrato.
+  the ceiling if that's lower. Coming up aside, it has no say over the tune, or slides and vibrato.
 - Of those who have given up so far, the bass line goes to whoever has the lowest comfortable note.
   A tie goes to the deeper kind of voice, and then to the lower ceiling. So a child may have it
   while nobody who can get lower has given up.
