@@ -33,6 +33,18 @@ pub fn lowest_opening(party: [Guest]) -> Opening {
   if party.any(guest => guest.is_low) { 48 } else { 36 }
 }
 
+// Returns the party as it sings from this opening, in which those who come up are no longer low.
+pub fn settle_octaves(party: [Guest], opening: Opening) -> List<Guest> {
+  if party.all(guest => guest.is_low) { return party }  // There's nobody to join.
+  party.map(guest => Guest { ..guest, is_low: guest.is_low and not guest.would_come_up(opening) })
+}
+
+// A guest who couldn't make the leap up there stays low. Otherwise they'd give up from this start
+// and not from a higher one, and starting higher must never make anyone give up later.
+fn Guest.would_come_up(self, opening: Opening) -> Bool {
+  opening - 12 < @floor() and opening + 12 <= @ceiling
+}
+
 pub table Problem | message: LogLine {
   shape           | "write a guest as NAME:CEILING[:VOICE][:low], as in Ann:A4"
   name            | "a guest needs a name, with no control characters"

@@ -24,6 +24,36 @@ test "a floor is the voice's own, or else an octave under the ceiling" {
     == ["A3", "A3", "Ab3", "C2"]
 }
 
+fn party_of(typed: Str) -> List<Guest> { typed.words().map(text => parse(text)) }
+
+test "a low guest comes up from under their floor, but not from right on it" {
+  (guest, floor) = each(("Dad:F4", 40), ("Bo:B4:tenor", 47), ("Bea:F5:alto", 53), ("Mia:C7", 57))
+  (low, plain) = (party_of("Gran:C5 {guest}:low"), party_of("Gran:C5 {guest}"))
+  for opening in 48..=96 {
+    expect settle_octaves(low, opening) == if opening - 12 < floor { plain } else { low }
+  }
+}
+
+test "each low guest goes by their own floor" {
+  expect settle_octaves(party_of("Dad:F4:low Bo:G4:low Mom:D5"), 53)
+    == party_of("Dad:F4:low Bo:G4 Mom:D5")
+}
+
+test "a low guest stays low if the leap would be too high for them up there" {
+  party = party_of("Gran:C5 Bo:G4:low")
+  expect settle_octaves(party, 55) == party_of("Gran:C5 Bo:G4")
+  expect settle_octaves(party, each(56..=58)) == party
+}
+
+test "nobody comes up if everyone is low, or if nobody is" (
+  drawn: List<Guest>,
+  is_low: Bool,
+  opening: Opening,
+) {
+  party = drawn.map(guest => Guest { ..guest, is_low })
+  expect settle_octaves(party, opening) == party
+}
+
 test "a mistake in a guest is named" {
   expect parse(each("", "Ann", "Ann:A4:alto:loud")) fails :shape
   expect parse(each(":A4", " :A4", "A\nnn:A4")) fails :name

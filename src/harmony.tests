@@ -230,6 +230,19 @@ test "a low guest gives up where they would without low from an octave down" (
   }
 }
 
+test "a higher start never makes a low guest give up later, whether or not they come up" {
+  voice = each(guests.Voice.all)
+  for ceiling in 48..=96 {
+    party = [Guest { name: "Bo", ceiling, voice, is_low: true }, guests.parse("Mia:C7")]
+    var earliest = song.length
+    for opening in 48..=96 {
+      escape = arrange(guests.settle_octaves(party, opening), opening)[0].escape else song.length
+      expect escape <= earliest
+      earliest = escape
+    }
+  }
+}
+
 fn check_all_low(party: [Guest], opening: HighOpening) {
   expect arrange(with_low(party, true), opening).map(part => part.pitches)
     == arrange(with_low(party, false), opening - 12).map(part => part.pitches)

@@ -96,11 +96,13 @@ spec fn is_the_arrangement(given: [Part]) -> Bool {
 }
 
 fn main() -> u8 {
-  // There's one arrangement, for the party and the opening that were chosen.
+  // There's one arrangement, for the party and the opening that were chosen, once any low guests
+  // have come up.
   claim harmony.arrange.calls.size <= 1
   claim before harmony.arrange(singers, first_note) {
-    (any gather_party(_) returned gathered { singers == gathered })
-      and any choose_opening(_, _) returned chosen { first_note == chosen }
+    (any gather_party(_) returned gathered {
+      singers == guests.settle_octaves(gathered, first_note)
+    }) and any choose_opening(_, _) returned chosen { first_note == chosen }
   }
 
   // That arrangement is the one that's recorded, and the one that's told of.
@@ -129,7 +131,7 @@ fn main() -> u8 {
   options = cli.read<Options>("too-high") catch e { return cli.report(e) }
   party = gather_party(options) catch e { return cli.report(e) }
   opening = choose_opening(options.start, party) catch e { return cli.report(e) }
-  arranged = harmony.arrange(party, opening)
+  arranged = harmony.arrange(guests.settle_octaves(party, opening), opening)
   sound = wav.encode(recording.record(arranged, options.seed), voice.sample_rate)
   path: Path = if options.out is some(file) { file.path() } else { "too-high.wav" }
   is_aside = is_standard_output(path)

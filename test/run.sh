@@ -60,5 +60,10 @@ END
 "$PROGRAM" -s F3 -g Dad:D4 -g Abe:A3 -g Bo:G4 -g Ted:G4 -o none-low.wav > /dev/null
 cmp all-low.wav none-low.wav
 
+# Bo comes up, and sounds just as he would without `low`, while Dad stays low and Abe gives up.
+"$PROGRAM" -s F3 -g Gran:C5 -g Bo:G4:low -g Dad:D4:low -g Abe:D4 -o came-up.wav > /dev/null
+"$PROGRAM" -s F3 -g Gran:C5 -g Bo:G4 -g Dad:D4:low -g Abe:D4 -o never-low.wav > /dev/null
+cmp came-up.wav never-low.wav
+
 "$PROGRAM" --help | grep -q usage
 "$PROGRAM" --help | grep -q 'Dad:D4:low'
