@@ -107,7 +107,9 @@ fn main() -> u8 {
 
   // That arrangement is the one that's recorded, and the one that's told of.
   claim before recording.record(recorded, _) { is_the_arrangement(recorded) }
-  claim before report.tell(told) { is_the_arrangement(told) }
+  claim before report.tell(typed, told) {
+    is_the_arrangement(told) and any gather_party(_) returned gathered { typed == gathered }
+  }
 
   // What's saved is that recording, and it plays at the rate that the voices were rendered for.
   claim never uses files except [io.save, io.is_same_file]
@@ -123,7 +125,7 @@ fn main() -> u8 {
   claim before Console.print(_) { io.save returned _ }
   claim before io.print_error(_) { io.save returned _ }
   claim if result == 0 {
-    any report.tell(_) returned story {
+    any report.tell(_, _) returned story {
       Console.print(story) called or io.print_error(story) called
     }
   }
@@ -136,7 +138,7 @@ fn main() -> u8 {
   path: Path = if options.out is some(file) { file.path() } else { "too-high.wav" }
   is_aside = is_standard_output(path)
   io.save(path, sound) catch e { return io.report(1, "too-high: couldn't save {e}") }
-  say(report.tell(arranged), is_aside)
+  say(report.tell(party, arranged), is_aside)
   say("Saved {options.out?.text() else "too-high.wav"}.", is_aside)
   0
 }

@@ -242,6 +242,38 @@ test "the seed's guest isn't low, though the named one is" with scenarios {
   })
 }
 
+test "a low guest comes up to join the seed's guest" with scenarios {
+  set_time_limit(120s)
+  with_tool(() => {
+    expect run_command("-s F3 -g Bo:G4:low -n 1") == CommandResult {
+      stdout: """
+        Uncle Rufus starts the song on F3, and one guest politely joins in.
+        Finding F2 too low, and coming up to F3: Bo.
+        Nobody gives up. It's plain unison throughout.
+        Saved too-high.wav.
+
+        """,
+    }
+  })
+}
+
+test "the default start goes by low as it was typed, though the guest comes up" with scenarios {
+  set_time_limit(120s)
+  with_tool(() => {
+    expect run_command("-g Bea:A4 -g Bo:B4:tenor:low") == CommandResult {
+      stdout: """
+        Bo starts the song on Bb3, and one guest politely joins in.
+        Finding Bb2 too low, and coming up to Bb3: Bo.
+        Line 3, at the great leap to Bb4:
+          Bea (ceiling A4) gives up and slides down to Eb4.
+        Bo (ceiling B4) is still up there, alone, at the end.
+        Saved too-high.wav.
+
+        """,
+    }
+  })
+}
+
 test "a mistake in the options is explained" with scenarios {
   with_tool(() => {
     expect is_refused("--start H4", "--start is a note from C2 to C7")
@@ -261,6 +293,9 @@ test "with a low guest, a start that isn't from C3 to C7 is refused" with scenar
     for start in ["B2", "C2", "C#7", "H4"] {
       expect is_refused("-s {start} -g Mom:D5 -g Dad:D4:low", "--start is a note from C3 to C7")
     }
+
+    // The start is settled before Bo can come up.
+    expect is_refused("-s A2 -g Gran:C5 -g Bo:G4:low", "--start is a note from C3 to C7")
 
     // These would start on B2 and C#7.
     for party in ["-g Tom:Bb3 -g Dad:D4:low", "-g Mia:C7:low"] {

@@ -1,9 +1,11 @@
 // The printout that tells who gave up where.
+import ./guests { Guest }
 import ./parts { Part }
 import ./pitch
 import ./song { Step }
 
-pub fn tell(arranged: [Part]) -> Text {
+// The party is as it was typed, so a guest who's low there but not in their part has come up.
+pub fn tell(party: [Guest], arranged: [Part]) -> Text {
   starter = arranged[parts.find_starter(arranged)]
   company = match arranged.size - 1 {
     0 => "nobody joins in"
@@ -18,6 +20,13 @@ pub fn tell(arranged: [Part]) -> Text {
     lines.push("Taking the tune an octave down, from {pitch.name(first.opening)}: {names}.")
   }
 
+  risers = risers_of(party, arranged)
+  if risers.first() is some(first) {
+    names = risers.map(part => part.guest.name).join(", ")
+    (lower, upper) = (pitch.name(first.opening - 12), pitch.name(first.opening))
+    lines.push("Finding {lower} too low, and coming up to {upper}: {names}.")
+  }
+
   for step in 0..song.length {
     leavers = leavers_at(arranged, step)
     if not leavers.is_empty() { lines.push(place(starter, step)) }
@@ -26,6 +35,18 @@ pub fn tell(arranged: [Part]) -> Text {
 
   lines.push(ending(arranged))
   lines.join("\n")
+}
+
+// Returns those who have come up, in the party's order.
+fn risers_of(party: [Guest], arranged: [Part]) -> List<Part> {
+  require party.size == arranged.size
+
+  var risers = List<Part>()
+  for at, part in arranged {
+    if party[at].is_low and not part.guest.is_low { risers.push(part) }
+  }
+
+  risers
 }
 
 // The claims below go by the notes that are sung, and not by what a part says of its escape.

@@ -6,8 +6,13 @@ import ./parties { allowed_from }
 import ./phrasing
 import ./pitch { Opening }
 
-fn tell_of(opening: Opening, party: [Str]) -> Text {
-  tell(harmony.arrange(party.map(guest => guests.parse(guest)), opening))
+fn arrange(party: [Guest], opening: Opening) -> List<Part> {
+  harmony.arrange(guests.settle_octaves(party, opening), opening)
+}
+
+fn tell_of(opening: Opening, typed: [Str]) -> Text {
+  party = typed.map(guest => guests.parse(guest))
+  tell(party, arrange(party, opening))
 }
 
 test "guests are listed in the order that they give up" {
@@ -115,9 +120,54 @@ test "of two guests with the same reach, the first starts, on their own note" {
   expect tell_of(67, ["Ted:G4:low", "Mia:G5"]).starts_with("Ted starts the song on G3,")
 }
 
+test "those who come up are listed after any who stay low, and no longer count as low" {
+  expect tell_of(53, ["Gran:C5", "Bo:G4:low"]) == """
+    Gran starts the song on F3, and one guest politely joins in.
+    Finding F2 too low, and coming up to F3: Bo.
+    Nobody gives up. It's plain unison throughout.
+    """
+  expect tell_of(51, ["Ted:G4:low", "Gran:C5", "Dad:F4:low"]) == """
+    Gran starts the song on Eb3, and 2 guests politely join in.
+    Finding Eb2 too low, and coming up to Eb3: Ted, Dad.
+    Nobody gives up. It's plain unison throughout.
+    """
+
+  family = ["Dad:D4:low", "Grandpa:C4:low", "Bo:G4:low", "Mom:D5", "Gran:C5", "Mia:E5"]
+  expect tell_of(53, family) == """
+    Mia starts the song on F3, and 5 guests politely join in.
+    Taking the tune an octave down, from F2: Dad, Grandpa.
+    Finding F2 too low, and coming up to F3: Bo.
+    Nobody gives up. It's plain octaves throughout.
+    """
+}
+
+test "a guest stays low on their floor, with nobody to join, or under a leap that's too high" {
+  expect tell_of(52, ["Gran:C5", "Dad:F4:low"]) == """
+    Dad starts the song on E2, and one guest politely joins in.
+    Taking the tune an octave down, from E2: Dad.
+    Nobody gives up. It's plain octaves throughout.
+    """
+  expect tell_of(53, ["Dad:D4:low", "Bo:G4:low"]) == """
+    Bo starts the song on F2, and one guest politely joins in.
+    Taking the tune an octave down, from F2: Dad, Bo.
+    Nobody gives up. It's plain unison throughout.
+    """
+  expect tell_of(57, ["Gran:C5", "Bo:G4:low"]) == """
+    Bo starts the song on A2, and one guest politely joins in.
+    Taking the tune an octave down, from A2: Bo.
+    Nobody gives up. It's plain octaves throughout.
+    """
+}
+
+test "of two guests with one name, only the one who came up is listed" {
+  expect tell_of(53, ["Bo:G4", "Bo:G4:low"]).lines()[1]
+    == "Finding F2 too low, and coming up to F3: Bo."
+}
+
 test "each guest is listed once, where their notes leave the tune" (seed: Int, opening: Opening) {
-  arranged = harmony.arrange(guests.invite(seed, 8), opening)
-  printout = tell(arranged)
+  party = guests.invite(seed, 8)
+  arranged = arrange(party, opening)
+  printout = tell(party, arranged)
   lines = printout.lines()
   for part in arranged {
     mentions = lines.filter(line => line.starts_with("  {part.guest.name} ("))
@@ -148,11 +198,16 @@ table heading(step: Int) -> Str {
 fn octave_down(guest: Guest) -> Int { 12 * Int(guest.is_low) }
 
 // Works out all but the first line from the notes alone, without looking at any part's escape.
-fn model(arranged: [Part], opening: Opening) -> Text {
+fn model(arranged: [Part], came_up: [Text], opening: Opening) -> Text {
   var text = "", on_tune = copy arranged
   low = arranged.filter(part => part.guest.is_low).map(part => part.guest.name)
   if not low.is_empty() {
     text.add("Taking the tune an octave down, from {pitch.name(opening - 12)}: {low.join(", ")}.\n")
+  }
+
+  if not came_up.is_empty() {
+    text.add("Finding {pitch.name(opening - 12)} too low, and coming up to {pitch.name(opening)}: ")
+    text.add("{came_up.join(", ")}.\n")
   }
 
   for step in 0..song.length {
@@ -194,10 +249,17 @@ fn model(arranged: [Part], opening: Opening) -> Text {
   text + "Still on the tune at the end: {left.join(", ")}."
 }
 
-fn check_against_model(party: [Guest], opening: Opening) {
-  arranged = harmony.arrange(party, opening)
-  printout = tell(arranged)
-  rest = model(arranged, opening)
+fn check_against_model(typed: [Guest], opening: Opening) {
+  var party = copy typed, came_up = List<Text>()
+  for edit guest in party {
+    if not guest.is_low or not typed.any(other => not other.is_low) { continue }
+    if opening - 12 >= guest.floor() or song.tune(opening, song.leap) > guest.ceiling { continue }
+    guest.is_low = false
+    came_up.push(guest.name)
+  }
+
+  printout = tell(typed, arrange(typed, opening))
+  rest = model(harmony.arrange(party, opening), came_up, opening)
   expect printout.ends_with(rest)
 
   company = match party.size {
@@ -259,8 +321,8 @@ test "whatever note the printout leaves a guest on, their voice holds it there" 
 ) {
   zed = Guest { name: "Zed", ceiling, voice: :alto, is_low }
   party = guests.invite(seed, others) + allowed_from(opening, [zed])
-  arranged = harmony.arrange(party, opening)
-  printout = tell(arranged)
+  arranged = arrange(party, opening)
+  printout = tell(party, arranged)
   lines = printout.lines()
   var rng = random.new(seed)
   for singer, part in arranged {
