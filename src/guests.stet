@@ -35,6 +35,15 @@ pub fn lowest_opening(party: [Guest]) -> Opening {
 
 // Returns the party as it sings from this opening, in which those who come up are no longer low.
 pub fn settle_octaves(party: [Guest], opening: Opening) -> List<Guest> {
+  claim result.size == party.size
+  claim every at, guest in party {
+    comes_up = (any other in party { not other.is_low })
+      and opening - 12 < guest.floor()
+      and opening + 12 <= guest.ceiling
+
+    result[at] == Guest { ..guest, is_low: guest.is_low and not comes_up }
+  }
+
   if party.all(guest => guest.is_low) { return party }  // There's nobody to join.
   party.map(guest => Guest { ..guest, is_low: guest.is_low and not guest.would_come_up(opening) })
 }
@@ -43,6 +52,16 @@ pub fn settle_octaves(party: [Guest], opening: Opening) -> List<Guest> {
 // and not from a higher one, and starting higher must never make anyone give up later.
 fn Guest.would_come_up(self, opening: Opening) -> Bool {
   opening - 12 < @floor() and opening + 12 <= @ceiling
+}
+
+// If a guest comes up, the very same party sings as if their `low` had been left off.
+pub proof fn coming_up_is_leaving_low_off(party: [Guest], plain: [Guest], opening: Opening) {
+  require plain.size == party.size
+  claim if settle_octaves(party, opening) returns settled {
+    if every at, guest in plain { guest == party[at] or guest == settled[at] } {
+      settle_octaves(plain, opening) == settled
+    }
+  }
 }
 
 pub table Problem | message: LogLine {

@@ -104,6 +104,32 @@ pub proof fn a_higher_start_is_no_poorer(party: [Guest], low: Opening, high: Ope
   }
 }
 
+// Coming up never changes who gives up, or where. So what's proved of giving up for a party as it
+// was typed, from a higher start or from the default, holds for the party that sings.
+pub proof fn coming_up_moves_no_escape(party: [Guest], opening: Opening, at: Int) {
+  require opening >= guests.lowest_opening(party), 0 <= at < party.size
+  claim if guests.settle_octaves(party, opening) returns settled {
+    if arrange(party, opening) returns typed and arrange(settled, opening) returns sung {
+      sung[at].escape == typed[at].escape
+    }
+  }
+}
+
+// A guest may come up from one start and stay low from a higher one, and still gives up no later.
+pub proof fn a_higher_start_breaks_no_later_in_either_octave(
+  party: [Guest],
+  low: Opening,
+  high: Opening,
+  at: Int,
+) {
+  require guests.lowest_opening(party) <= low <= high, 0 <= at < party.size
+  claim if arrange(guests.settle_octaves(party, low), low) returns lower {
+    if arrange(guests.settle_octaves(party, high), high) returns higher {
+      (higher[at].escape else song.length) <= (lower[at].escape else song.length)
+    }
+  }
+}
+
 // A guest who's low gives up exactly where they would without `low` from an octave down, whoever
 // else is there.
 pub proof fn being_low_is_starting_lower(
