@@ -1,11 +1,7 @@
 # Notes
 
 ## Open questions about the spec
-- **Should a low guest come up if the leap would then be too high for them?** The ticket on coming
-  up makes no exception for that, but it would break rule 4, so they stay low, under their floor.
-  With `-g Gran:C5 -g Bo:G4:low`, Bo comes up from any start up to G3. From Ab3, A3 or Bb3 he'd come
-  up and give up at the leap, and yet from B3 he'd stay low and never give up. So from those three
-  he still growls. If he should come up there too, rule 4 needs an exception.
+None.
 
 ## Rules that must always hold
 1. Nobody ever sings above their ceiling, not even in a slide or a waver. A note that's right at the
@@ -33,8 +29,8 @@
 - With any low guest, a start that isn't from C3 to C7 is a mistake in the options, even if it's the
   default.
 - A low guest comes up if their own opening is under their floor, someone in the party wasn't typed
-  as low, and the whole tune in the upper octave is within their ceiling. So coming up never changes
-  who gives up, or where.
+  as low, and the whole tune in the upper octave is within their ceiling. One who'd miss the leap up
+  there stays low, however far under their floor. So coming up never changes who gives up, or where.
 - The default start and the limits of C3 to C7 go by `low` as it was typed. In every other rule, a
   guest who comes up counts as not low.
 - Those who come up are listed in the party's order, with the opening in both octaves, on a line
