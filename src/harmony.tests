@@ -356,3 +356,39 @@ test "a child stays above the bass line, even if the low tune is under it" {
     }
   }
 }
+
+fn party_typed(typed: Str) -> List<Guest> { typed.words().map(text => guests.parse(text)) }
+
+fn from_usual_start(party: [Guest]) -> List<Part> { arrange(party, too_high_for(party)) }
+
+fn note_of(name: Str, arranged: [Part], step: Step) -> Text {
+  part = arranged.first_where(each => each.guest.name == name) else panic("they aren't there")
+  pitch.name(part.pitches[step])
+}
+
+test "a party of sixteen stands on F3 at the leap and at the end" {
+  step = each(song.leap, song.length - 1)
+  expect pitch.name(chord_at(from_usual_start(guests.invite(7, 16)), step)[0]) == "F3"
+}
+
+test "Old Henrik keeps clear of Grandpa Luis's F2" {
+  step = each(song.leap, song.length - 1)
+  arranged = from_usual_start(guests.invite(1, 25))
+  expect note_of("Grandpa Luis", arranged, step) == "F2"
+  expect note_of("Old Henrik", arranged, step) is "F2" | "C3" | "F3" | "A3" | "C4"
+}
+
+test "a guest with a short range lands no lower than the bass line" {
+  small = arrange(party_typed("Mom:A4:alto Zeke:F4:treble Mia:Ab4:treble"), 59)
+  expect note_of("Mom", small, song.leap) == "E4" and note_of("Mia", small, song.leap) == "E4"
+
+  large = from_usual_start(guests.invite(26, 16))
+  expect note_of("Old Henrik", large, song.leap) == "F3"
+  expect note_of("Cousin Sam", large, song.leap) is "F3" | "A3" | "C4"
+}
+
+test "nor do they dip under it after they've landed" {
+  arranged = arrange(party_typed("Zeke:Ab4:treble Mom:D5:alto Mia:F5:treble"), 67)
+  expect note_of("Mom", arranged, 18) == "F4"
+  expect note_of("Mia", arranged, 18) is "F4" | "G4"
+}

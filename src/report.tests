@@ -164,6 +164,74 @@ test "of two guests with one name, only the one who came up is listed" {
     == "Finding F2 too low, and coming up to F3: Bo."
 }
 
+test "a guest lands on the bass line's note rather than under it" {
+  expect tell_of(59, ["Mom:A4:alto", "Zeke:F4:treble", "Mia:Ab4:treble"]) == """
+    Mom starts the song on B3, and 2 guests politely join in.
+    Line 2, where "to" climbs to F#4:
+      Zeke (ceiling F4) gives up and slides down to B3.
+    Line 3, at the great leap to B4:
+      Mia (ceiling Ab4) gives up and slides down to E4.
+      Mom (ceiling A4) gives up and slides down to E4.
+    Nobody is left on the tune. It was too high for everyone.
+    """
+  expect tell_of(64, ["Zeke:F#4:treble", "Mia:A4:treble", "Mom:Bb4:alto"]) == """
+    Mom starts the song on E4, and 2 guests politely join in.
+    Line 1, where "to" climbs to A4:
+      Zeke (ceiling F#4) gives up and slides down to A3.
+    Line 2, where "to" climbs to B4:
+      Mia (ceiling A4) gives up and slides down to E4.
+      Mom (ceiling Bb4) gives up and slides down to E4.
+    Nobody is left on the tune. It was too high for everyone.
+    """
+}
+
+test "a guest lands clear of the bass line, or on it" {
+  expect tell_of(58, ["Abe:Ab3", "Ted:B3:tenor"]) == """
+    Ted starts the song on Bb3, and one guest politely joins in.
+    Line 1, on the very first note, Bb3:
+      Abe (ceiling Ab3) gives up and slides down to Eb3.
+    Line 1, where "birth-" climbs to C4:
+      Ted (ceiling B3) gives up and slides down to Eb3.
+    Nobody is left on the tune. It was too high for everyone.
+    """
+  expect tell_of(66, ["Ted:A3:tenor", "Dad:C#4"]) == """
+    Dad tries to start the song on F#4 but only reaches C#4, and one guest politely joins in.
+    Line 1, on the very first note, F#4:
+      Ted (ceiling A3) gives up and slides down to B2.
+      Dad (ceiling C#4) gives up and slides down to B2.
+    Nobody is left on the tune. It was too high for everyone.
+    """
+}
+
+test "a guest who can't reach the bass line keeps clear of it, but the low tune comes first" {
+  expect tell_of(57, ["Ted:F3:tenor", "Abe:G3"]) == """
+    Abe tries to start the song on A3 but only reaches G3, and one guest politely joins in.
+    Line 1, on the very first note, A3:
+      Ted (ceiling F3) gives up and slides down to F#2.
+      Abe (ceiling G3) gives up and slides down to D3.
+    Nobody is left on the tune. It was too high for everyone.
+    """
+  expect tell_of(55, ["Abe:G3", "Tom:G3:tenor", "Bo:B3:low"]) == """
+    Bo starts the song on G2, and 2 guests politely join in.
+    Taking the tune an octave down, from G2: Bo.
+    Line 1, where "birth-" climbs to A3:
+      Abe (ceiling G3) gives up and slides down to F2.
+      Tom (ceiling G3) gives up and slides down to A2.
+    Bo (ceiling B3) is still up there, alone, at the end.
+    """
+}
+
+test "a low guest who'd miss the upper leap stays under their floor, from the usual start too" {
+  expect harmony.too_high_for(["Bea:A4", "Bo:G4:low"].map(text => guests.parse(text))) == 58
+  expect tell_of(58, ["Bea:A4", "Bo:G4:low"]) == """
+    Bo starts the song on Bb2, and one guest politely joins in.
+    Taking the tune an octave down, from Bb2: Bo.
+    Line 3, at the great leap to Bb4:
+      Bea (ceiling A4) gives up and slides down to Eb4.
+    Bo (ceiling G4) is still up there, alone, at the end.
+    """
+}
+
 test "each guest is listed once, where their notes leave the tune" (seed: Int, opening: Opening) {
   party = guests.invite(seed, 8)
   arranged = arrange(party, opening)
