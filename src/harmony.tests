@@ -392,3 +392,124 @@ test "nor do they dip under it after they've landed" {
   expect note_of("Mom", arranged, 18) == "F4"
   expect note_of("Mia", arranged, 18) is "F4" | "G4"
 }
+
+// Returns what a guest on a lower part may sing, whatever the others do.
+fn allowed_notes(part: Part, step: Step) -> List<Int> {
+  List.filled_by(21, at => part.guest.ceiling - 24 + at).filter(sung => {
+    sung >= part.guest.floor()
+      and sung < song.tune(part.opening, step)
+      and song.role(part.opening, step, sung) is some(role)
+      and not (part.escape == step and role is :color)
+  })
+}
+
+fn narrow(edit notes: List<Int>, keep: fn(Int) -> Bool) {
+  if notes.any(keep) { notes.retain(keep) }
+}
+
+// Narrows each guest's notes step by step, as NOTES.md does, against the notes that were sung.
+fn check_three_steps(party: [Guest], opening: Opening) {
+  arranged = arrange(party, opening)
+  for step in 0..song.length {
+    holder = find_bass(arranged, step) else continue
+    bass = arranged[holder].pitches[step]
+    has_low_tune = party.any(guest => not guest.is_low)
+      and arranged.any(part => part.guest.is_low and part.is_on_tune(step))
+
+    for at, part in arranged {
+      if at == holder or part.is_on_tune(step) { continue }
+      var notes = allowed_notes(part, step)
+      if has_low_tune {
+        narrow(edit notes, sung => not is_muddy(song.tune(opening - 12, step), sung))
+      }
+
+      narrow(edit notes, sung => sung >= bass)
+      narrow(edit notes, sung => sung == bass or (sung - bass).abs() >= 7 or min(sung, bass) >= 48)
+      expect notes.has(part.pitches[step])
+    }
+  }
+}
+
+test "in any party, everyone but the bass line sings a note that the three steps leave" (
+  party: List<Guest>,
+  opening: Opening,
+) {
+  check_three_steps(allowed_from(opening, party), opening)
+}
+
+type Spread = Int where 0 <= it <= 12
+
+// Guests are in each other's way when their ceilings are close, and the bass line changes hands
+// when they give up in different places.
+test "so do guests whose ceilings are close, from every start" (
+  lowest: pitch.Ceiling,
+  drawn: List<(Spread, guests.Voice, Bool)>,
+) {
+  party = drawn.map(((spread, voice, is_low)) => {
+    Guest { name: "Ann", ceiling: min(lowest + spread, 96), voice, is_low }
+  })
+
+  for opening in lowest - 12..=min(lowest + 24, 96) {
+    check_three_steps(allowed_from(opening, party), opening)
+  }
+}
+
+test "so does an invited party, with or without the family" (
+  seed: Int,
+  count: guests.Invitations,
+  has_family: Bool,
+) {
+  party = guests.invite(seed, count) + if has_family { family } else { [] }
+  for opening in 54..=78 { check_three_steps(party, opening) }
+}
+
+test "so does a crowd, however many are on the good notes already" {
+  crowd = List.filled_by(80, seed => guests.invite(seed, 25)).flat_map(party => party)
+  check_three_steps(family + crowd, each(60, 65))
+}
+
+fn check_big_chords(party: [Guest]) {
+  arranged = from_usual_start(party)
+  for step in [song.leap, song.length - 1] {
+    roles = chord_at(arranged, step).map(sung => song.role(arranged[0].opening, step, sung))
+    expect roles[0] == :root and roles.has(:third) and roles.has(:fifth)
+  }
+}
+
+test "from the usual start, five or more leap to a full chord on its root, and end on one" (
+  seed: Int,
+) {
+  for count in 5..=25 { check_big_chords(guests.invite(seed, count)) }
+}
+
+test "so do the parties of the first 300 seeds" {
+  set_time_limit(120s)
+  count = each(5..=25)
+  for seed in 1..=300 { check_big_chords(guests.invite(seed, count)) }
+}
+
+test "the bass line keeps its singers and its notes, from every start" {
+  var checksum = 0
+  for seed in 1..=25 {
+    party = guests.invite(seed, seed) + family[..seed % 7]
+    for opening in 48..=96 {
+      arranged = arrange(party, opening)
+      for step in 0..song.length {
+        holder = find_bass(arranged, step) else continue
+        sung = arranged[holder].pitches[step]
+        checksum = ((checksum * 32 + holder) * 128 + sung) % 1_000_000_007
+      }
+    }
+  }
+
+  expect checksum == 100_930_527
+}
+
+test "the default party and the family keep all their notes" {
+  var checksum = 0
+  for part in from_usual_start(guests.invite(1, 8)) + from_usual_start(family) {
+    for sung in part.pitches { checksum = (checksum * 128 + sung) % 1_000_000_007 }
+  }
+
+  expect checksum == 412_169_556
+}
