@@ -22,6 +22,15 @@ None.
    file as it would from there.
 9. A guest who comes up sounds exactly as if `low` had been left off: from the same start, it's the
    very same sound file.
+10. Nobody on a lower part sings under the bass line, or muddies it, when these three steps leave
+    them a better note. They hold on every note, landings included, in a party of any size, for
+    everyone but whoever has the bass line at that moment. The notes that rule 3 allows are narrowed
+    in this order, skipping any step that would leave none, and the choice among the rest is taste:
+    1. Keep those that don't muddy the low tune.
+    2. Keep those that aren't under the bass line's note.
+    3. Keep those that don't muddy the bass line's note.
+11. From the default start, any invited party of five or more has the root, third and fifth at the
+    leap and on the last note, with the root lowest.
 
 ## Other rules that a user would notice
 - Any voice may be low, and it's still guessed from the ceiling. Invited guests are never low.
@@ -43,8 +52,11 @@ None.
 - The harmony suits the tune in whichever octaves are still being sung, with no muddy clashes
   against the low one. A lower part may lie above the low tune, or share its notes. A party that's
   all low is harmonized just as it would be from an octave down.
-- A muddy clash is a second, or anything narrower than a fifth whose lower note is under C3. It's
-  avoided whenever the guest has another note, except that the bass line still lands on its root.
+- A note muddies **the low tune** if it's a second from it, or if they're less than a fifth apart and
+  the lower is under C3. The bass line avoids that too if it can, but still lands on its root.
+- A note muddies **the bass line** only if they're less than a fifth apart and the lower is under C3.
+  Seconds from C3 up are welcome between lower parts, and sharing either line's note is never muddy.
+  Between two lower parts that don't have the bass line, avoiding mud is only taste.
 - A guest only gives up on a note that's the highest yet, so there are five places for it: the first
   note, "birth-" and "to" in line 1, "to" in line 2, and the leap.
 - The floor is E2 for a bass, B2 for a tenor, F3 for an alto and A3 for a treble, or an octave under
@@ -52,8 +64,8 @@ None.
 - Of those who have given up so far, the bass line goes to whoever has the lowest comfortable note.
   A tie goes to the deeper kind of voice, and then to the lower ceiling. So a child may have it
   while nobody who can get lower has given up.
-- A guest whose floor is less than 24 semitones under their ceiling avoids notes under the bass
-  line, unless the line is too high for them. Others may dip under it now and then.
+- The bass line doesn't move to make room for the other lower parts, so a guest for whom it's too
+  high sings under it.
 - A guest who's the only one to have given up lands on the chord's root, if one is comfortable.
 - The chords are chosen to hold every note of the tune, so line 3 goes I, vi, iii, IV. Each has a
   seventh or a ninth, which a voice may add once the triad is covered, or if it can reach

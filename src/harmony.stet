@@ -1,5 +1,6 @@
 // How the lower parts settle into harmony. Each guest listens to those who have already chosen, and
-// takes a nearby note that the chord is missing. This is only taste: parts.stet has the rules.
+// takes a nearby note that the chord is missing, keeping clear of the low tune and the bass line.
+// parts.stet has the rules on which notes a guest may sing at all.
 import ./guests { Guest }
 import ./parts { Choice, Part }
 import ./pitch { Opening, Pitch }
@@ -63,17 +64,19 @@ pub fn arrange(party: [Guest], opening: Opening) -> List<Part> {
     }
   }
 
-  // The lowest voice chooses first, then any who have the bass line before them, and then the rest
-  // from the top down.
+  // Everyone has to hear the bass line before they choose. So those who have it go first, from the
+  // last to take it over back to the first, and then the rest go from the top down.
   var turns = List.filled_by(leavers.size, rank => rank)
-  turns.sort_by(rank => (rank > 0, not bass_line.has(leavers[rank]), -rank))
+  turns.sort_by(rank => (-(bass_line.find(leavers[rank]) else -1), -rank))
   for rank in turns {
     guest = party[leavers[rank]]
     upper_seat: Seat = if rank == leavers.size - 1 { :top } else { :middle }
     part = parts.sing(guest, opening - guest.shift(), choice => {
       seat: Seat = if bass_line[choice.step] == leavers[rank] { :bottom } else { upper_seat }
-      effort(choice, home_of(guest, seat, rank, leavers.size))
-        + heard[choice.step].cost(choice, guest, seat, song.tune(opening, choice.step))
+      taste = effort(choice, home_of(guest, seat, rank, leavers.size))
+        + heard[choice.step].cost(choice, seat, song.tune(opening, choice.step))
+
+      (heard[choice.step].faults(choice, seat), taste)
     })
 
     for step in 0..song.length {
@@ -192,7 +195,7 @@ type Sound {
   by_role: [Int; 4] = [0; 4],
   has_tune: Bool = false,
   low_tune: Pitch? = none,  // A party that's all low has none, since it's just a lower party.
-  bass: Pitch? = none,      // The lowest of the lower parts. The low tune may be under it.
+  bass: Pitch? = none,      // The bass line's note. The low tune may be under it.
 }
 
 fn Sound.add_tune(edit self, opening: Opening, step: Step, sung: Pitch) {
@@ -202,7 +205,7 @@ fn Sound.add_tune(edit self, opening: Opening, step: Step, sung: Pitch) {
 
 fn Sound.add_lower(edit self, opening: Opening, step: Step, sung: Pitch) {
   @add(opening, step, sung)
-  @bass = min(@bass else sung, sung)
+  if @bass is none { @bass = sung }  // Whoever has the bass line chooses first.
 }
 
 fn Sound.add(edit self, opening: Opening, step: Step, sung: Pitch) {
@@ -233,30 +236,36 @@ table cost_at_bottom(role: Role) -> Int {
   :color => 500
 }
 
-// A guest with two octaves of range may dip under the bass line for a good note. One whose floor
-// cuts their range short, as a child's does, stays above it if they can.
-fn cost_under_bass(guest: Guest) -> Int {
-  if guest.floor() > guest.ceiling - 24 { 500 } else { 80 }
+// What's wrong with a note, worst first. These are compared in order, and before any taste, so a
+// guest only accepts a fault if every note that's left has it.
+type Faults { muddies_low_tune: Bool, is_under_bass: Bool, muddies_bass: Bool }
+
+Faults is Ordered
+
+fn Sound.faults(self, choice: Choice, seat: Seat) -> Faults {
+  sung = choice.pitch
+  Faults {
+    muddies_low_tune: @muddies_low_tune(choice, seat),
+    is_under_bass: @bass is some(bass) and sung < bass,
+    muddies_bass: @bass is some(bass) and min(sung, bass) < 48 and 0 < (sung - bass).abs() < 7,
+  }
 }
 
-// The low tune runs among the lower parts, where a rough interval would blur it. That outweighs any
-// other cost, except that the bass line may still land on its root.
-fn Sound.cost_of_mud(self, choice: Choice, seat: Seat) -> Int {
-  low = @low_tune else return 0
-  if seat is :bottom and choice.is_landing and choice.role is :root { return 0 }
-  if roughness(min(low, choice.pitch), (low - choice.pitch).abs()) > 0 { 1_000_000 } else { 0 }
+// The low tune runs among the lower parts, where a rough interval would blur it. The bass line may
+// still land on its root.
+fn Sound.muddies_low_tune(self, choice: Choice, seat: Seat) -> Bool {
+  low = @low_tune else return false
+  if seat is :bottom and choice.is_landing and choice.role is :root { return false }
+  roughness(min(low, choice.pitch), (low - choice.pitch).abs()) > 0
 }
 
-fn Sound.cost(self, choice: Choice, guest: Guest, seat: Seat, tune: Pitch) -> Int {
-  var cost = @cost_of_mud(choice, seat)
-  if seat is :bottom { return cost + cost_at_bottom(choice.role) }
-  cost += cost_of_role(choice.role, @has(choice.role)) + 24 * @by_pitch[choice.pitch]
+fn Sound.cost(self, choice: Choice, seat: Seat, tune: Pitch) -> Int {
+  if seat is :bottom { return cost_at_bottom(choice.role) }
+  var cost = cost_of_role(choice.role, @has(choice.role)) + 24 * @by_pitch[choice.pitch]
   if choice.role is :color and not (@has(:root) and @has(:third) and @has(:fifth)) { cost += 60 }
 
   // Once the tune is abandoned, the top voice picks up what it can of it in a lower octave.
   if seat is :top and not @has_tune and (tune - choice.pitch) % 12 == 0 { cost -= 55 }
-
-  if @bass is some(lowest) and choice.pitch < lowest { cost += cost_under_bass(guest) }
 
   for other, voices in @by_pitch {
     if voices > 0 {

@@ -102,7 +102,9 @@ test "the harmony tends to have more different notes as the start rises" (seed: 
 }
 
 test "four semitones higher usually adds notes, but needn't" {
-  expect richness_of(party_of([71, 68, 69, 69, 69, 68, 71, 69])) == [25, 67, 67, 121]
+  party = party_of([71, 68, 69, 69, 69, 68, 71, 69])
+  expect richness_of(party) == [25, 66, 67, 121]
+  expect count_chord_notes(arrange(party, 74)) < count_chord_notes(arrange(party, 70))
   richness = richness_of(guests.invite(each(1..=20), 8))
   expect richness[1] < richness[2]
 }
@@ -205,7 +207,7 @@ test "invited parties keep their notes, from every start" {
     }
   }
 
-  expect checksum == 951_013_829
+  expect checksum == 718_555_225
 }
 
 test "any party can be arranged from any start" (drawn: List<Guest>, opening: Opening) {

@@ -68,7 +68,7 @@ pub fn find_escape(opening: Opening, ceiling: Ceiling) -> Step? {
 pub data Choice { step: Step, pitch: Pitch, role: song.Role, previous: Pitch, is_landing: Bool }
 
 // Wherever the rules leave a choice, the guest takes the one that costs least.
-pub fn sing(guest: Guest, opening: Opening, cost: fn(Choice) -> Int) -> Part {
+pub fn sing<Cost: Ordered>(guest: Guest, opening: Opening, cost: fn(Choice) -> Cost) -> Part {
   claim result.guest == guest and result.opening == opening
 
   escape = find_escape(opening, guest.ceiling)
@@ -88,13 +88,13 @@ pub fn sing(guest: Guest, opening: Opening, cost: fn(Choice) -> Int) -> Part {
 
 pub fn lowest_comfortable(guest: Guest) -> Pitch { max(guest.ceiling - 24, guest.floor()) }
 
-fn lower_note(
+fn lower_note<Cost: Ordered>(
   guest: Guest,
   opening: Opening,
   escape: Step,
   step: Step,
   previous: Pitch,
-  cost: fn(Choice) -> Int,
+  cost: fn(Choice) -> Cost,
 ) -> Pitch {
   // Between a high floor and a low tune there may be just three semitones to choose from. But once
   // the tune has passed the ceiling, one of them is always in the chord.
