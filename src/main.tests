@@ -1,4 +1,6 @@
 // These tests run the real main on a simulated machine.
+import shlex
+import system
 import server/scenarios { CommandResult, read_file_bytes, run_command, write_file }
 import ./listening { excerpt, heard_pitch, level, level_around, peak, play, treble }
 import ./song
@@ -327,6 +329,32 @@ test "a file that can't be saved is an error" with scenarios {
     expect run_command("-g Mia:C7 -o nowhere/song.wav") == CommandResult {
       exit_code: 1,
       stderr: "too-high: couldn't save \"nowhere/song.wav\": no such file or folder\n",
+    }
+  })
+}
+
+// Returns what follows the story, when the sound is saved under this name.
+fn saved_line(name: Str) -> Text {
+  ran = run_command("-s C3 -g Mom:D5 {shlex.join(["-o", name])}")
+  expect ran.exit_code == 0 and read_file_bytes(name) is not none
+  copy ran.stdout.cut_text("unison throughout.\n").1 else panic("the story wasn't told")
+}
+
+test "the Saved line shows an odd byte, a line break or an escape character as an escape"
+    with scenarios {
+  set_time_limit(120s)
+  with_tool(() => {
+    latin = system.decode_file_name(concat(["caf", [0xe9], ".wav"]))
+    expect saved_line(latin) == `Saved caf\x{e9}.wav.` + "\n"
+    expect saved_line("a\nb\r\u{1b}[31m.wav") == `Saved a\x0ab\x0d\x1b[31m.wav.` + "\n"
+  })
+}
+
+test "it prints spaces, quotes, accents and backslashes as they are" with scenarios {
+  set_time_limit(120s)
+  with_tool(() => {
+    for name in [`Zoë "at" 9.wav`, `{"it's"}\x` + "\t.wav"] {
+      expect saved_line(name) == "Saved {name}.\n"
     }
   })
 }

@@ -42,6 +42,14 @@ check sound.wav told.txt
 check sound.wav told.txt
 [ ! -s errors.txt ]
 
+# An odd name is saved as it is, and shown with escapes, whichever stream has the story.
+odd=$(printf 'caf\351\n\033[31m.wav')
+"$PROGRAM" -n 1 -o "$odd" > told.txt
+check "$odd" told.txt
+grep -qxF 'Saved caf\x{e9}\x0a\x1b[31m.wav.' told.txt
+"$PROGRAM" -n 1 -o "$odd" 2> aside.txt > "$odd"
+cmp told.txt aside.txt
+
 # The largest party that a seed can invite.
 "$PROGRAM" --start E3 --invite 25 -o low.wav > low.txt
 grep -q 'plain unison throughout' low.txt
