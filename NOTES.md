@@ -1,7 +1,9 @@
 # Notes
 
 ## Open questions about the spec
-None.
+- **Should the "Saved" line escape a bell, a backspace or a direction mark?** The ticket names only
+  bytes that aren't UTF-8, line breaks and the escape character, and leaves any other name alone. But a
+  terminal acts on these too, and the message for a failed save escapes them, so this line does as well.
 
 ## Rules that must always hold
 1. Nobody ever sings above their ceiling, not even in a slide or a waver. A note that's right at the
@@ -79,6 +81,8 @@ None.
   own. Names match whole, ignoring the case of A to Z. Named guests may share a name.
 - The same options give the same file. Its peak level is always the same, and it replaces any file
   of that name.
+- The "Saved" line shows a byte that isn't UTF-8 as in `caf\x{e9}.wav`, and a direction mark or any
+  control character but a tab as in `\x1b`. The rest of the name is printed as it is, without quotes.
 - Either sharps or flats can be typed, but the black keys are printed as C#, Eb, F#, Ab and Bb.
 - The exit code is 2 for a mistake in the options, and 1 if the file can't be saved. A named pipe
   can't be saved to.

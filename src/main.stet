@@ -1,6 +1,7 @@
 // The command: it gathers the party, saves their singing, and tells who gave up where.
 import cli
 import io
+import system
 import ./guests { Guest }
 import ./harmony
 import ./parts { Part }
@@ -139,6 +140,6 @@ fn main() -> u8 {
   is_aside = is_standard_output(path)
   io.save(path, sound) catch e { return io.report(1, "too-high: couldn't save {e}") }
   say(report.tell(party, arranged), is_aside)
-  say("Saved {options.out?.text() else "too-high.wav"}.", is_aside)
+  say(system.unquoted_line("Saved {options.out?.text() else "too-high.wav"}."), is_aside)
   0
 }
