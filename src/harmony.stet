@@ -46,47 +46,108 @@ pub fn arrange(party: [Guest], opening: Opening) -> List<Part> {
       and part.opening == if party[at].is_low { opening - 12 } else { opening }
   }
 
-  // Everyone starts out with a part that ignores the others.
-  var arranged = party.map(guest => parts.sing(guest, opening - guest.shift(), _ => 0))
-  bass_line = List.filled_by(song.length, step => find_bass(arranged, step))
-
-  // The guest who ends on the bass line ranks lowest, and the rest go by their ceilings.
-  var leavers = List.filled_by(party.size, at => at).filter(at => arranged[at].escape is not none)
-  leavers.sort_by(at => (bass_line[song.length - 1] != at, party[at].ceiling, Int(party[at].voice)))
-
-  var heard = [Sound {}; song.length]
-  is_mixed = 0 < party.count(guest => guest.is_low) < party.size
-  for part in arranged {
-    for step in 0..song.length {
-      if not part.is_on_tune(step) { continue }
-      heard[step].add_tune(opening, step, part.pitches[step])
-      if is_mixed and part.guest.is_low { heard[step].low_tune = part.pitches[step] }
+  // Everyone else on a lower part keeps as clear as they can of the low tune and the bass line.
+  claim every step in 0..song.length {
+    low_tune = low_tune_of(result, opening, step)
+    every holder in 0..result.size {
+      every at, part in result {
+        if has_bass_line(result, holder, step) and at != holder {
+          keeps_clear(part, step, low_tune, result[holder].pitches[step])
+        }
+      }
     }
   }
 
-  // Everyone has to hear the bass line before they choose. So those who have it go first, from the
-  // last to take it over back to the first, and then the rest go from the top down.
-  var turns = List.filled_by(leavers.size, rank => rank)
-  turns.sort_by(rank => (-(bass_line.find(leavers[rank]) else -1), -rank))
-  for rank in turns {
-    guest = party[leavers[rank]]
-    upper_seat: Seat = if rank == leavers.size - 1 { :top } else { :middle }
-    part = parts.sing(guest, opening - guest.shift(), choice => {
-      seat: Seat = if bass_line[choice.step] == leavers[rank] { :bottom } else { upper_seat }
-      taste = effort(choice, home_of(guest, seat, rank, leavers.size))
-        + heard[choice.step].cost(choice, seat, song.tune(opening, choice.step))
+  var arranged = party.map(guest => sing_alone(guest, opening))
+  bass_line = find_bass_line(arranged)
+  turns = list_turns(arranged, bass_line)
+  var heard = hear_tune(arranged, opening)
+  spec alone = arranged
+  for done, turn in turns {
+    invariant has_same_escapes(arranged, alone)
+    invariant every step, sound in heard { sound.low_tune == low_tune_of(alone, opening, step) }
 
-      (heard[choice.step].faults(choice, seat), taste)
-    })
-
-    for step in 0..song.length {
-      if not part.is_on_tune(step) { heard[step].add_lower(opening, step, part.pitches[step]) }
+    // The bass note is heard once its singer has had their turn, and the others keep clear of it.
+    invariant every step, sound in heard {
+      if bass_line[step] is some(holder) and has_turn(turns, done, holder) {
+        sound.bass == arranged[holder].pitches[step]
+      } else {
+        sound.bass is none
+      }
     }
 
-    arranged[leavers[rank]] = part
+    invariant every step, sound in heard {
+      every past in turns[..done] {
+        if bass_line[step] is some(holder) and holder != past.at {
+          keeps_clear(arranged[past.at], step, sound.low_tune, arranged[holder].pitches[step])
+        }
+      }
+    }
+
+    part = take_turn(turn, party[turn.at], opening, bass_line, heard)
+    prove part.escape == alone[turn.at].escape
+    hear_lower(edit heard, opening, part)
+    arranged[turn.at] = part
+  }
+
+  // Nobody's escape has moved, so the low tune and the bass line are where they were found.
+  prove every step in 0..song.length {
+    low_tune_of(arranged, opening, step) == low_tune_of(alone, opening, step)
+  }
+
+  prove every step in 0..song.length {
+    every at in 0..party.size {
+      if has_bass_line(arranged, at, step) { bass_line[step] == at }
+    }
   }
 
   arranged
+}
+
+// The guest is on the tune, or no note that they're allowed does better by the three steps in
+// NOTES.md. Tuples compare in order, so an earlier step always outweighs a later one.
+spec fn keeps_clear(part: Part, step: Step, low_tune: Int?, bass: Int) -> Bool {
+  sung = part.pitches[step]
+  part.is_on_tune(step) or every other: Pitch {
+    if part.allows(step, other) {
+      (blurs(sung, low_tune), sung < bass, is_close_and_low(sung, bass))
+        <= (blurs(other, low_tune), other < bass, is_close_and_low(other, bass))
+    }
+  }
+}
+
+spec fn is_close_and_low(one: Int, other: Int) -> Bool {
+  one != other and (one - other).abs() < 7 and min(one, other) < 48
+}
+
+// Of these seconds only 2 can happen, as parts.no_two_parts_grate shows.
+spec fn blurs(sung: Int, low_tune: Int?) -> Bool {
+  low_tune is some(low) and (is_close_and_low(sung, low) or (sung - low).abs() is 1 | 2 | 13)
+}
+
+spec fn low_tune_of(arranged: [Part], opening: Opening, step: Step) -> Int? {
+  is_sung = any part in arranged { part.guest.is_low and part.is_on_tune(step) }
+  is_all_low = every part in arranged { part.guest.is_low }
+  if is_sung and not is_all_low { song.tune(opening, step) - 12 } else { none }
+}
+
+spec fn has_bass_line(arranged: [Part], at: Int, step: Step) -> Bool {
+  not arranged[at].is_on_tune(step) and every other in 0..arranged.size {
+    arranged[other].is_on_tune(step) or depth(arranged, at) <= depth(arranged, other)
+  }
+}
+
+spec fn depth(arranged: [Part], at: Int) -> (Int, Int, Int, Int) {
+  guest = arranged[at].guest
+  (max(guest.ceiling - 24, guest.floor()), Int(guest.voice), guest.ceiling, at)
+}
+
+spec fn has_same_escapes(one: [Part], other: [Part]) -> Bool {
+  one.size == other.size and every at in 0..one.size {
+    one[at].guest == other[at].guest
+      and one[at].opening == other[at].opening
+      and one[at].escape == other[at].escape
+  }
 }
 
 // From a higher start, at least as many guests are on lower parts at every point of the song.
@@ -162,9 +223,139 @@ pub proof fn the_tune_is_in_strict_octaves(party: [Guest], opening: Opening, ste
   }
 }
 
+// Everyone starts out with a part that ignores the others.
+fn sing_alone(guest: Guest, opening: Opening) -> Part {
+  claim result.guest == guest and result.opening == opening - guest.shift()
+
+  parts.sing(guest, opening - guest.shift(), _ => 0)
+}
+
+// A guest who gives up: their position in the party, and their rank among all those who do.
+data Turn { at: Int, rank: Int, leavers: Int }
+
+// The guest at this position has one of the turns before `end`.
+spec fn has_turn(turns: [Turn], end: Int, at: Int) -> Bool {
+  any place, turn in turns { place < end and turn.at == at }
+}
+
+// Returns the order in which the guests choose their lower parts.
+fn list_turns(arranged: [Part], bass_line: [Int?]) -> List<Turn> {
+  proved require is_bass_line(arranged, bass_line)
+
+  // Everyone who gives up has just one turn, and it's after that of any bass they sing over.
+  claim every place, turn in result {
+    0 <= turn.at < arranged.size and not has_turn(result, place, turn.at)
+  }
+
+  claim every at, part in arranged { part.escape is none or has_turn(result, result.size, at) }
+  claim every step in 0..song.length {
+    every place, turn in result {
+      if bass_line[step] is some(holder) and holder != turn.at {
+        arranged[turn.at].is_on_tune(step) or has_turn(result, place, holder)
+      }
+    }
+  }
+
+  // The guest who ends on the bass line ranks lowest, and the rest go by their ceilings.
+  var leavers =
+    List.filled_by(arranged.size, at => at).filter(at => arranged[at].escape is not none)
+  prove lists_leavers_once(arranged, leavers)
+  leavers.sort_by(at => {
+    guest = arranged[at].guest
+    (bass_line[song.length - 1] != at, guest.ceiling, Int(guest.voice))
+  })
+
+  prove lists_leavers_once(arranged, leavers)
+
+  // Everyone has to hear the bass line before they choose. So those who have it go first, from the
+  // last to take it over back to the first, and then the rest go from the top down.
+  var turns =
+    List.filled_by(leavers.size, rank => Turn { at: leavers[rank], rank, leavers: leavers.size })
+  prove every at, part in arranged {
+    part.escape is none or any turn in turns { turn.at == at }
+  }
+
+  turns.sort_by(turn => (-takeover(bass_line, turn.at), -turn.rank))
+  prove every at, part in arranged {
+    part.escape is none or any turn in turns { turn.at == at }
+  }
+
+  prove every later in 0..turns.size {
+    every sooner in 0..later {
+      takeover(bass_line, turns[sooner].at) >= takeover(bass_line, turns[later].at)
+    }
+  }
+
+  // The bass line only passes to someone deeper, so nobody sings over a guest who had it before
+  // them.
+  prove every step in 0..song.length {
+    every at, part in arranged {
+      if not part.is_on_tune(step) and bass_line[step] is some(holder) and holder != at {
+        takeover(bass_line, holder) > takeover(bass_line, at)
+      }
+    }
+  }
+
+  turns
+}
+
+spec fn lists_leavers_once(arranged: [Part], leavers: [Int]) -> Bool {
+  (every at, part in arranged { part.escape is none or leavers.has(at) })
+    and every later in 0..leavers.size {
+      every sooner in 0..later { leavers[sooner] != leavers[later] }
+    }
+}
+
+// Returns the step on which this guest takes the bass line, or -1 if they never do.
+fn takeover(bass_line: [Int?], at: Int) -> Int { bass_line.find(at) else -1 }
+
+fn take_turn(
+  turn: Turn,
+  guest: Guest,
+  opening: Opening,
+  bass_line: [Int?],
+  heard: [Sound; song.length],
+) -> Part {
+  require bass_line.size == song.length, opening - guest.shift() >= 36
+  claim result.guest == guest and result.opening == opening - guest.shift()
+  claim every step, sound in heard {
+    if bass_line[step] != turn.at and sound.bass is some(bass) {
+      keeps_clear(result, step, sound.low_tune, bass)
+    }
+  }
+
+  upper_seat: Seat = if turn.rank == turn.leavers - 1 { :top } else { :middle }
+  parts.sing(guest, opening - guest.shift(), choice => {
+    seat: Seat = if bass_line[choice.step] == turn.at { :bottom } else { upper_seat }
+    taste = effort(choice, home_of(guest, seat, turn.rank, turn.leavers))
+      + heard[choice.step].cost(choice, seat, song.tune(opening, choice.step))
+
+    (heard[choice.step].faults(choice, seat), taste)
+  })
+}
+
+// Returns the position of whoever has the bass line on each step.
+fn find_bass_line(arranged: [Part]) -> List<Int?> {
+  claim is_bass_line(arranged, result)
+
+  List.filled_by(song.length, step => find_bass(arranged, step))
+}
+
+spec fn is_bass_line(arranged: [Part], bass_line: [Int?]) -> Bool {
+  bass_line.size == song.length
+    and every step in 0..song.length { is_bass(arranged, step, bass_line[step]) }
+}
+
+spec fn is_bass(arranged: [Part], step: Step, holder: Int?) -> Bool {
+  at = holder else return every part in arranged { part.is_on_tune(step) }
+  0 <= at < arranged.size and has_bass_line(arranged, at, step)
+}
+
 // Of those who have given up by this step, the bass line goes to whoever can get lowest. That
 // needn't be the lowest ceiling, which may be a child's.
 fn find_bass(arranged: [Part], step: Step) -> Int? {
+  claim is_bass(arranged, step, result)
+
   var lower = List.filled_by(arranged.size, at => at)
   lower.retain(at => not arranged[at].is_on_tune(step))
   copy lower.min_by(at => {
@@ -196,6 +387,45 @@ type Sound {
   has_tune: Bool = false,
   low_tune: Pitch? = none,  // A party that's all low has none, since it's just a lower party.
   bass: Pitch? = none,      // The bass line's note. The low tune may be under it.
+}
+
+fn hear_tune(arranged: [Part], opening: Opening) -> [Sound; song.length] {
+  proved require every part in arranged { part.opening == opening - part.guest.shift() }
+  claim every step, sound in result {
+    sound.bass is none and sound.low_tune == low_tune_of(arranged, opening, step)
+  }
+
+  is_all_low = arranged.all(part => part.guest.is_low)
+  var heard = [Sound {}; song.length]
+  for step in 0..song.length {
+    var sound = Sound {}
+    for at, part in arranged {
+      spec is_sung = any past in arranged[..at] { past.guest.is_low and past.is_on_tune(step) }
+
+      invariant sound.low_tune
+        == if is_sung and not is_all_low { some(song.tune(opening, step) - 12) } else { none }
+
+      if not part.is_on_tune(step) { continue }
+      sound.add_tune(opening, step, part.pitches[step])
+      if part.guest.is_low and not is_all_low { sound.low_tune = part.pitches[step] }
+    }
+
+    heard[step] = sound
+  }
+
+  heard
+}
+
+fn hear_lower(edit heard: [Sound; song.length], opening: Opening, part: Part) {
+  claim every step, before in old heard {
+    is_first = before.bass is none and not part.is_on_tune(step)
+    heard[step].low_tune == before.low_tune
+      and heard[step].bass == if is_first { some(part.pitches[step]) } else { before.bass }
+  }
+
+  for step in 0..song.length {
+    if not part.is_on_tune(step) { heard[step].add_lower(opening, step, part.pitches[step]) }
+  }
 }
 
 fn Sound.add_tune(edit self, opening: Opening, step: Step, sung: Pitch) {

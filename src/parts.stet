@@ -67,13 +67,60 @@ pub fn find_escape(opening: Opening, ceiling: Ceiling) -> Step? {
 // A note of a lower part that the rules allow, and the note that was sung before it.
 pub data Choice { step: Step, pitch: Pitch, role: song.Role, previous: Pitch, is_landing: Bool }
 
+// The rules leave the guest this note for a step of their lower part.
+pub spec fn Part.allows(self, step: Step, sung: Pitch) -> Bool {
+  follows_rules(sung, step, @escape, @opening, @guest)
+}
+
+// No note that the rules allow costs less than this one, after that previous note.
+pub spec fn is_cheapest<Cost: Ordered>(
+  sung: Pitch,
+  previous: Pitch,
+  step: Step,
+  escape: Step?,
+  opening: Opening,
+  guest: Guest,
+  cost: fn(Choice) -> Cost,
+) -> Bool {
+  opaque
+  every other: Pitch {
+    if follows_rules(other, step, escape, opening, guest) {
+      cost(choice_of(opening, escape, step, previous, sung))
+        <= cost(choice_of(opening, escape, step, previous, other))
+    }
+  }
+}
+
+spec fn choice_of(
+  opening: Opening,
+  escape: Step?,
+  step: Step,
+  previous: Pitch,
+  pitch: Pitch,
+) -> Choice {
+  role = song.role(opening, step, pitch) else :root  // A note outside the chord is never a choice.
+  Choice { step, pitch, role, previous, is_landing: escape == step }
+}
+
 // Wherever the rules leave a choice, the guest takes the one that costs least.
 pub fn sing<Cost: Ordered>(guest: Guest, opening: Opening, cost: fn(Choice) -> Cost) -> Part {
   claim result.guest == guest and result.opening == opening
+  claim every step in 0..song.length {
+    before = if step == 0 { opening } else { result.pitches[step - 1] }
+    result.is_on_tune(step)
+      or is_cheapest(result.pitches[step], before, step, result.escape, opening, guest, cost)
+  }
 
   escape = find_escape(opening, guest.ceiling)
   var pitches: [Pitch; song.length] = [0; song.length], previous: Pitch = opening
   for step in 0..song.length {
+    invariant previous == if step == 0 { opening } else { pitches[step - 1] }
+    invariant every done in 0..step {
+      before = if done == 0 { opening } else { pitches[done - 1] }
+      done < (escape else song.length)
+        or is_cheapest(pitches[done], before, done, escape, opening, guest, cost)
+    }
+
     pitches[step] = if escape is some(first) and step >= first {
       lower_note(guest, opening, first, step, previous, cost)
     } else {
@@ -102,6 +149,7 @@ fn lower_note<Cost: Ordered>(
   claim lowest_comfortable(guest) <= result <= guest.ceiling - 4
   claim result < song.tune(opening, step)
   claim song.role(opening, step, result) is some(role) and if step == escape { role != :color }
+  claim is_cheapest(result, previous, step, escape, opening, guest, cost)
 
   is_landing = step == escape
   lowest = lowest_comfortable(guest)
@@ -109,7 +157,14 @@ fn lower_note<Cost: Ordered>(
   plainest = plainest_role(opening, step, lowest, highest)
   var best: Pitch = song.pitch_from(opening, step, plainest, lowest)
   var least = cost(Choice { step, pitch: best, role: plainest, previous, is_landing })
-  for pitch in lowest..=highest {
+  for pitch in lowest..highest + 1 {
+    invariant least == cost(choice_of(opening, escape, step, previous, best))
+    invariant every other in lowest..pitch {
+      if song.role(opening, step, other) is some(role) and not (is_landing and role is :color) {
+        least <= cost(choice_of(opening, escape, step, previous, other))
+      }
+    }
+
     role = song.role(opening, step, pitch) else continue
     if is_landing and role is :color { continue }
     price = cost(Choice { step, pitch, role, previous, is_landing })
