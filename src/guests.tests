@@ -1,3 +1,5 @@
+import ./parties { party_of }
+
 test "a guest has a name, a ceiling and perhaps a voice" {
   expect parse("Uncle Bo:D5:tenor") == Guest { name: "Uncle Bo", ceiling: 74, voice: :tenor }
   expect parse("Zoë : Bb4") == Guest { name: "Zoë", ceiling: 70, voice: :alto }
@@ -23,8 +25,6 @@ test "a floor is the voice's own, or else an octave under the ceiling" {
   expect ["Bb4", "A4", "Ab4", "C3"].map(top => pitch.name(parse("Mia:{top}:treble").floor()))
     == ["A3", "A3", "Ab3", "C2"]
 }
-
-fn party_of(typed: Str) -> List<Guest> { typed.words().map(text => parse(text)) }
 
 test "a low guest comes up from under their floor, but not from right on it" {
   (guest, floor) = each(("Dad:F4", 40), ("Bo:B4:tenor", 47), ("Bea:F5:alto", 53), ("Mia:C7", 57))
@@ -94,7 +94,7 @@ test "invited ceilings are from F4 to Eb5, and nobody's is above the uncle's" (s
 }
 
 test "invited guests are never low" (seed: Int) {
-  expect not invite(seed, 25, named: [parse("Dad:D4:low")]).any(guest => guest.is_low)
+  expect not invite(seed, 25, named: party_of("Dad:D4:low")).any(guest => guest.is_low)
 }
 
 test "different seeds invite different parties" { expect invite(1, 8) != invite(2, 8) }

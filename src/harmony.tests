@@ -1,5 +1,5 @@
 import ./guests
-import ./parties { allowed_from }
+import ./parties { allowed_from, arrange_after_coming_up, family, invited_with_ceilings, party_of }
 import ./pitch
 
 fn chord_at(arranged: [Part], step: song.Step) -> List<Pitch> {
@@ -8,13 +8,6 @@ fn chord_at(arranged: [Part], step: song.Step) -> List<Pitch> {
 
 fn count_chord_notes(arranged: [Part]) -> Int {
   List.filled_by(song.length, step => chord_at(arranged, step).size).sum()
-}
-
-// Gives these ceilings to the voices of an invited party, in the order that they're invited.
-fn party_of(ceilings: [pitch.Ceiling]) -> List<Guest> {
-  var party = guests.invite(1, ceilings.size)
-  for at, edit guest in party { guest.ceiling = ceilings[at] }
-  party
 }
 
 test "the leap falls open under the uncle" {
@@ -58,7 +51,7 @@ test "the leap is that chord whatever ceilings a seed gives to its eight" {
       for basses in pairs(65, 68) {
         for altos in pairs(68, 71) {
           for trebles in pairs(69, 71) {
-            check_leap(party_of([
+            check_leap(invited_with_ceilings([
               uncle,
               basses.0,
               altos.0,
@@ -102,7 +95,7 @@ test "the harmony tends to have more different notes as the start rises" (seed: 
 }
 
 test "four semitones higher usually adds notes, but needn't" {
-  party = party_of([71, 68, 69, 69, 69, 68, 71, 69])
+  party = invited_with_ceilings([71, 68, 69, 69, 69, 68, 71, 69])
   expect richness_of(party) == [25, 66, 67, 121]
   expect count_chord_notes(arrange(party, 74)) < count_chord_notes(arrange(party, 70))
   richness = richness_of(guests.invite(each(1..=20), 8))
@@ -121,7 +114,7 @@ test "a guest who's the only one to give up lands on the root, if one is comfort
   (voice, floor) = each((guests.Voice.bass, 40), (:tenor, 47), (:alto, 53), (:treble, 57))
   company = each(0, 1)
   for ceiling in 48..=96 {
-    party: List<Guest> = [Guest { name: "Ann", ceiling, voice }, guests.parse("Bo:C7")]
+    party = [Guest { name: "Ann", ceiling, voice }] + party_of("Bo:C7")
     comfortable = List
       .filled_by(21, at => ceiling - 24 + at)
       .filter(sung => sung >= floor or sung >= ceiling - 12)
@@ -138,7 +131,7 @@ test "a guest who's the only one to give up lands on the root, if one is comfort
 }
 
 test "the bass line goes to Dad, though a child's ceiling is lower than his" {
-  party = ["Mia:G4:treble", "Dad:A4:bass", "Bea:Ab4:alto"].map(text => guests.parse(text))
+  party = party_of("Mia:G4:treble Dad:A4:bass Bea:Ab4:alto")
   arranged = arrange(party, 60)
   expect pitch.name(arranged[1].pitches[song.leap]) == "F3"
   for step in song.leap..song.length {
@@ -159,7 +152,7 @@ test "a child never takes the bass line from a bass who can get as low" (
 }
 
 test "a child has the bass line only until someone deeper gives up" {
-  party = ["Mia:F4:treble", "Bea:Ab4:alto", "Dad:A4:bass"].map(text => guests.parse(text))
+  party = party_of("Mia:F4:treble Bea:Ab4:alto Dad:A4:bass")
   arranged = arrange(party, 60)
   expect arranged[0].pitches[..song.leap] == arrange(party[..1], 60)[0].pitches[..song.leap]
   expect arranged[2] == arrange(party[2..], 60)[0]
@@ -183,8 +176,7 @@ test "a child doesn't dip under the bass line, unless it's too high for her" {
 
 // Nobody's floor is less than two octaves under their ceiling, and some are exactly that.
 test "guests whose floors are out of the way keep their notes, from every start" {
-  typed = ["A:C6:bass", "B:B4:tenor", "C:A5:treble", "D:E4:bass", "E:F5:alto", "F:B4:bass"]
-  party = typed.map(text => guests.parse(text))
+  party = party_of("A:C6:bass B:B4:tenor C:A5:treble D:E4:bass E:F5:alto F:B4:bass")
   var checksum = 0
   for first in 0..party.size {
     for opening in 36..=96 {
@@ -235,10 +227,10 @@ test "a low guest gives up where they would without low from an octave down" (
 test "a higher start never makes a low guest give up later, whether or not they come up" {
   voice = each(guests.Voice.all)
   for ceiling in 48..=96 {
-    party = [Guest { name: "Bo", ceiling, voice, is_low: true }, guests.parse("Mia:C7")]
+    party = [Guest { name: "Bo", ceiling, voice, is_low: true }] + party_of("Mia:C7")
     var earliest = song.length
     for opening in 48..=96 {
-      escape = arrange(guests.settle_octaves(party, opening), opening)[0].escape else song.length
+      escape = arrange_after_coming_up(party, opening)[0].escape else song.length
       expect escape <= earliest
       earliest = escape
     }
@@ -260,9 +252,6 @@ test "a party that's all low has the notes that it would from an octave down" (
 test "so does a party of close ceilings, from every start" {
   check_all_low(guests.invite(1, each(2, 8)), each(48..=96))
 }
-
-const family: List<Guest> = "Dad:D4:low Grandpa:C4:low Bo:G4:low Mom:D5 Gran:C5 Mia:E5".words()
-  .map(text => guests.parse(text))
 
 test "a family with its men low holds together until the leap, and then opens on its root" {
   expect pitch.name(too_high_for(family)) == "F4"
@@ -325,7 +314,7 @@ test "nor does the family, however many join them, from any start" {
 }
 
 test "the bass line leaves a root that's a muddy third under the low tune" {
-  party = ["Mom:D5", "Dad:D4:low", "Grandpa:A3:low"].map(text => guests.parse(text))
+  party = party_of("Mom:D5 Dad:D4:low Grandpa:A3:low")
   expect chord_at(arrange(party, 60), 18).map(sung => pitch.name(sung)).join(" ") == "F2 D3 D4"
 }
 
@@ -333,7 +322,7 @@ test "under the low tune too, the only one to give up lands on the root, if one 
   (voice, is_low) = (each(guests.Voice.all), each(false, true))
   for ceiling in 48..=83 {
     ann = Guest { name: "Ann", ceiling, voice, is_low }
-    party: List<Guest> = [ann, guests.parse("Bo:C7:low"), guests.parse("Mia:C7")]
+    party = [ann] + party_of("Bo:C7:low Mia:C7")
     for opening in max(ann.reach() - 11, 48)..=min(ann.reach() + 12, 84) {
       part = arrange(party, opening)[0]
       step = part.escape else panic("the leap is too high")
@@ -350,7 +339,7 @@ test "a child stays above the bass line, even if the low tune is under it" {
       ted = Guest { name: "Ted", ceiling: his, voice: :bass }
       mia = Guest { name: "Mia", ceiling: hers, voice: :treble }
       if his - 24 > mia.floor() { continue }
-      arranged = arrange([mia, ted, guests.parse("Bo:C7:low")], opening)
+      arranged = arrange([mia, ted] + party_of("Bo:C7:low"), opening)
       for step in 0..song.length {
         if arranged[1].is_on_tune(step) or arranged[1].pitches[step] > hers - 4 { continue }
         expect arranged[0].pitches[step] >= arranged[1].pitches[step]
@@ -358,8 +347,6 @@ test "a child stays above the bass line, even if the low tune is under it" {
     }
   }
 }
-
-fn party_typed(typed: Str) -> List<Guest> { typed.words().map(text => guests.parse(text)) }
 
 fn from_usual_start(party: [Guest]) -> List<Part> { arrange(party, too_high_for(party)) }
 
@@ -381,7 +368,7 @@ test "Old Henrik keeps clear of Grandpa Luis's F2" {
 }
 
 test "a guest with a short range lands no lower than the bass line" {
-  small = arrange(party_typed("Mom:A4:alto Zeke:F4:treble Mia:Ab4:treble"), 59)
+  small = arrange(party_of("Mom:A4:alto Zeke:F4:treble Mia:Ab4:treble"), 59)
   expect note_of("Mom", small, song.leap) == "E4" and note_of("Mia", small, song.leap) == "E4"
 
   large = from_usual_start(guests.invite(26, 16))
@@ -390,7 +377,7 @@ test "a guest with a short range lands no lower than the bass line" {
 }
 
 test "nor do they dip under it after they've landed" {
-  arranged = arrange(party_typed("Zeke:Ab4:treble Mom:D5:alto Mia:F5:treble"), 67)
+  arranged = arrange(party_of("Zeke:Ab4:treble Mom:D5:alto Mia:F5:treble"), 67)
   expect note_of("Mom", arranged, 18) == "F4"
   expect note_of("Mia", arranged, 18) is "F4" | "G4"
 }

@@ -3,6 +3,7 @@ import shlex
 import system
 import server/scenarios { CommandResult, read_file_bytes, run_command, write_file }
 import ./listening { excerpt, heard_pitch, level, level_around, peak, play, treble }
+import ./parties { party_of }
 import ./song
 
 fn with_tool(scene: fn()) { scenarios.run(main, autostart: false, scene) }
@@ -137,7 +138,7 @@ test "the named guests come first, and then the seed's, whatever the opening" (
   }
 
   party = gather_party(options)
-  expect party == [guests.parse("Bo:D5"), guests.parse("Ann:A4")] + guests.invite(seed, count)
+  expect party == party_of("Bo:D5 Ann:A4") + guests.invite(seed, count)
   expect choose_opening(options.start, party) == opening
   expect gather_party(Options { ..options, invite: none }) == party[..2]
   expect gather_party(Options { ..options, guest: [], invite: none }) == guests.invite(seed, 8)
@@ -310,7 +311,7 @@ test "with a low guest, a start that isn't from C3 to C7 is refused" with scenar
 
 test "with a low guest, any start from C3 to C7 is taken" {
   opening = each(48..=96)
-  expect choose_opening(pitch.name(opening), [guests.parse("Dad:D4:low")]) == opening
+  expect choose_opening(pitch.name(opening), party_of("Dad:D4:low")) == opening
 }
 
 test "the default start goes by reach" {
@@ -321,7 +322,7 @@ test "the default start goes by reach" {
     ("Mia:B6:low", "C7"),
   )
 
-  expect pitch.name(choose_opening(none, typed.words().map(text => guests.parse(text)))) == start
+  expect pitch.name(choose_opening(none, party_of(typed))) == start
 }
 
 test "a file that can't be saved is an error" with scenarios {

@@ -1,8 +1,29 @@
-// Helps the tests that generate a party and an opening.
+// How the tests make a party.
 import ./guests { Guest }
+import ./harmony
+import ./parts { Part }
 import ./pitch { Opening }
+
+// Reads guests as --guest does, with a space between each and the next.
+pub fn party_of(typed: Str) -> List<Guest> { typed.words().map(text => guests.parse(text)) }
+
+// The family in README.md, whose men are low.
+pub const family: List<Guest> =
+  party_of("Dad:D4:low Grandpa:C4:low Bo:G4:low Mom:D5 Gran:C5 Mia:E5")
+
+// Gives these ceilings to the voices of an invited party, in the order that they're invited.
+pub fn invited_with_ceilings(ceilings: [pitch.Ceiling]) -> List<Guest> {
+  var party = guests.invite(1, ceilings.size)
+  for at, edit guest in party { guest.ceiling = ceilings[at] }
+  party
+}
 
 // The command refuses a start under C3 if anyone is low, so from there they all sing at pitch.
 pub fn allowed_from(opening: Opening, party: [Guest]) -> List<Guest> {
   party.map(guest => Guest { ..guest, is_low: guest.is_low and opening >= 48 })
+}
+
+// This is what the command does. `harmony.arrange` by itself keeps every low guest low.
+pub fn arrange_after_coming_up(party: [Guest], opening: Opening) -> List<Part> {
+  harmony.arrange(guests.settle_octaves(party, opening), opening)
 }

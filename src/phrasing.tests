@@ -1,7 +1,8 @@
 import ./guests
 import ./harmony
+import ./parties { party_of }
 
-const pair: List<Part> = harmony.arrange([guests.parse("Bea:A4"), guests.parse("Bo:D5")], 60)
+const pair: List<Part> = harmony.arrange(party_of("Bea:A4 Bo:D5"), 60)
 
 fn plan_of(singer: Int, seed: Int) -> List<Intent> {
   var rng = random.new(seed)
@@ -45,10 +46,7 @@ test "an escape slides down from the ceiling at each of the five places" (seed: 
 }
 
 // Five of the six give up at the leap, and the one who starts is neither first nor last.
-const six: List<Part> = harmony.arrange(
-  ["Bea:A4", "Ted:G4", "Bo:D5", "Mia:B4", "Sam:A4", "Ada:Bb4"].map(text => guests.parse(text)),
-  60,
-)
+const six: List<Part> = harmony.arrange(party_of("Bea:A4 Ted:G4 Bo:D5 Mia:B4 Sam:A4 Ada:Bb4"), 60)
 
 fn plans_of_six(seed: Int) -> List<List<Intent>> {
   var rng = random.new(seed)

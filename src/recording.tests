@@ -1,19 +1,15 @@
 import ./guests
 import ./harmony
 import ./listening { excerpt, heard_pitch, level, level_around, level_at, peak, treble }
-import ./parties { allowed_from }
+import ./parties { allowed_from, party_of }
 import ./pitch { Opening }
 import ./song
-
-fn arrange(opening: Opening, party: [Str]) -> List<Part> {
-  harmony.arrange(party.map(guest => guests.parse(guest)), opening)
-}
 
 fn mono(mix: [Stereo]) -> List<F64> { mix.map(pair => (pair.left + pair.right) / 2.0) }
 
 test "a voice is heard on each note of its part, and never above its ceiling" {
   set_time_limit(120s)
-  arranged = arrange(60, ["Bea:G4"])
+  arranged = harmony.arrange(party_of("Bea:G4"), 60)
   samples = sing(arranged, 0, 1)
   for step, note in song.notes {
     heard = heard_pitch(excerpt(samples, step, 0.75 * note.seconds, 0.04)) else panic("no pitch")
@@ -30,7 +26,7 @@ test "a voice is heard on each note of its part, and never above its ceiling" {
 
 test "in a party, each voice clings to its own ceiling before it lands" {
   set_time_limit(120s)
-  arranged = arrange(60, ["Bea:A4", "Bo:D5:tenor", "Ted:G4", "Mia:B4"])
+  arranged = harmony.arrange(party_of("Bea:A4 Bo:D5:tenor Ted:G4 Mia:B4"), 60)
   (at, ceiling) = each((0, 69.0), (2, 67.0), (3, 71.0))
   samples = sing(arranged, at, 1)
   for moment in 0..20 {
@@ -46,7 +42,7 @@ test "in a party, each voice clings to its own ceiling before it lands" {
 // ceiling, where a slip of a few cents would cross it.
 test "a voice that's lower than the starter's wavers under its own ceiling" {
   set_time_limit(120s)
-  samples = sing(arrange(60, ["Bo:G5:tenor", "Mia:C5"]), 1, 1)
+  samples = sing(harmony.arrange(party_of("Bo:G5:tenor Mia:C5"), 60), 1, 1)
   heard = List.filled_by(60, moment => {
     heard_pitch(excerpt(samples, song.leap, 0.6 + 0.02 * F64(moment), 0.03)) else panic("no pitch")
   })
@@ -60,7 +56,7 @@ test "a note at the ceiling is heard as softer, thinner and breathier than with 
   set_time_limit(120s)
   seed = each(1, 2)
   takes = ["Bea:C6:alto", "Bea:A4:alto"].map(guest => {
-    copy excerpt(sing(arrange(57, [guest]), 0, seed), song.leap, 0.6, 1.8)
+    copy excerpt(sing(harmony.arrange(party_of(guest), 57), 0, seed), song.leap, 0.6, 1.8)
   })
 
   // The note is A4. Its first overtone is an octave up, and between the two there's only breath.
@@ -74,7 +70,7 @@ test "a note at the ceiling is heard as softer, thinner and breathier than with 
 
 test "at the leap there's a breath, and then every part can be heard" {
   set_time_limit(120s)
-  arranged = arrange(60, ["Bo:D5:tenor", "Abe:F4", "Bea:A4", "Mia:B4"])
+  arranged = harmony.arrange(party_of("Bo:D5:tenor Abe:F4 Bea:A4 Mia:B4"), 60)
   samples = mono(record(arranged, 1))
   breath = excerpt(samples, song.leap, -0.4, 0.2)
   chord = excerpt(samples, song.leap, 2.0, 0.2)
@@ -117,7 +113,7 @@ test "a recording is every guest once, each in their place, in the room" {
 
 test "two guests who are alike still sing as two people, and a seed changes both" {
   set_time_limit(120s)
-  arranged = arrange(55, ["Bo:D5", "Ann:A4", "Ann:A4"])
+  arranged = harmony.arrange(party_of("Bo:D5 Ann:A4 Ann:A4"), 55)
   takes = [(1, 1), (2, 1), (1, 2)].map(((at, seed)) => {
     copy excerpt(sing(arranged, at, seed), song.leap, 0.0, 3.0)
   })
@@ -130,7 +126,7 @@ test "two guests who are alike still sing as two people, and a seed changes both
 
 test "a recording has no clicks, doesn't clip, and begins and ends in silence" {
   set_time_limit(120s)
-  mix = record(arrange(each(36, 62, 96), ["Abe:C3", "Bea:A4", "Mia:C7"]), 2)
+  mix = record(harmony.arrange(party_of("Abe:C3 Bea:A4 Mia:C7"), each(36, 62, 96)), 2)
   for samples in [mix.map(pair => pair.left), mix.map(pair => pair.right)] {
     expect 0.3 < peak(samples) < 0.61
     expect peak(treble(samples)) < 0.001

@@ -2,21 +2,17 @@ import random
 import ./curves
 import ./guests { Guest }
 import ./harmony
-import ./parties { allowed_from }
+import ./parties { allowed_from, arrange_after_coming_up, family, party_of }
 import ./phrasing
 import ./pitch { Opening }
 
-fn arrange(party: [Guest], opening: Opening) -> List<Part> {
-  harmony.arrange(guests.settle_octaves(party, opening), opening)
-}
-
-fn tell_of(opening: Opening, typed: [Str]) -> Text {
-  party = typed.map(guest => guests.parse(guest))
-  tell(party, arrange(party, opening))
+fn tell_of(opening: Opening, typed: Str) -> Text {
+  party = party_of(typed)
+  tell(party, arrange_after_coming_up(party, opening))
 }
 
 test "guests are listed in the order that they give up" {
-  expect tell_of(60, ["Bea:A4", "Bo:D5", "Abe:E4", "Zed:B3"]) == """
+  expect tell_of(60, "Bea:A4 Bo:D5 Abe:E4 Zed:B3") == """
     Bo starts the song on C4, and 3 guests politely join in.
     Line 1, on the very first note, C4:
       Zed (ceiling B3) gives up and slides down to F2.
@@ -29,25 +25,25 @@ test "guests are listed in the order that they give up" {
 }
 
 test "the last line says who is left" {
-  expect tell_of(48, ["Bea:A4"]) == """
+  expect tell_of(48, "Bea:A4") == """
     Bea starts the song on C3, and nobody joins in.
     Nobody gives up. It's plain unison throughout.
     """
-  expect tell_of(60, ["Bea:A4", "Abe:E4"]).ends_with("It was too high for everyone.")
-  expect tell_of(60, ["Bo:D5", "Abe:E4", "Mia:C5"])
+  expect tell_of(60, "Bea:A4 Abe:E4").ends_with("It was too high for everyone.")
+  expect tell_of(60, "Bo:D5 Abe:E4 Mia:C5")
     .ends_with("Still on the tune at the end: Bo (ceiling D5), Mia (ceiling C5).")
 }
 
 test "a starter who can't reach the opening note isn't said to start on it" {
-  expect tell_of(72, ["Abe:F4", "Ann:A4"]).lines()[0]
+  expect tell_of(72, "Abe:F4 Ann:A4").lines()[0]
     == "Ann tries to start the song on C5 but only reaches A4, and one guest politely joins in."
-  expect tell_of(70, ["Ann:A4"]).lines()[0]
+  expect tell_of(70, "Ann:A4").lines()[0]
     == "Ann tries to start the song on Bb4 but only reaches A4, and nobody joins in."
-  expect tell_of(69, ["Ann:A4"]).lines()[0] == "Ann starts the song on A4, and nobody joins in."
+  expect tell_of(69, "Ann:A4").lines()[0] == "Ann starts the song on A4, and nobody joins in."
 }
 
 test "a child doesn't slide down among the basses" {
-  expect tell_of(60, ["Mia:B4:treble", "Bo:D5:tenor"]) == """
+  expect tell_of(60, "Mia:B4:treble Bo:D5:tenor") == """
     Bo starts the song on C4, and one guest politely joins in.
     Line 3, at the great leap to C5:
       Mia (ceiling B4) gives up and slides down to F4.
@@ -70,7 +66,7 @@ test "a guest who's alone lands on a root that's no lower than their floor" {
   )
 
   fields = guest.split(':').list()
-  expect tell_of(pitch.parse(start) else panic("it isn't a note"), [guest]) == """
+  expect tell_of(pitch.parse(start) else panic("it isn't a note"), guest) == """
     {fields[0]} starts the song on {start}, and nobody joins in.
     {place}:
       {fields[0]} (ceiling {fields[1]}) gives up and slides down to {landing}.
@@ -79,19 +75,19 @@ test "a guest who's alone lands on a root that's no lower than their floor" {
 }
 
 test "nobody gives up on a tune that's under their floor" {
-  expect tell_of(48, ["Mia:B4:treble", "Dad:F4"]) == """
+  expect tell_of(48, "Mia:B4:treble Dad:F4") == """
     Mia starts the song on C3, and one guest politely joins in.
     Nobody gives up. It's plain unison throughout.
     """
 }
 
 test "low guests are listed second, and the ending says whether it's octaves or unison" {
-  expect tell_of(60, ["Mom:D5", "Dad:C4:low"]) == """
+  expect tell_of(60, "Mom:D5 Dad:C4:low") == """
     Mom starts the song on C4, and one guest politely joins in.
     Taking the tune an octave down, from C3: Dad.
     Nobody gives up. It's plain octaves throughout.
     """
-  expect tell_of(48, ["Abe:C4:bass:low", "Dad:D4:low"]) == """
+  expect tell_of(48, "Abe:C4:bass:low Dad:D4:low") == """
     Dad starts the song on C2, and one guest politely joins in.
     Taking the tune an octave down, from C2: Abe, Dad.
     Nobody gives up. It's plain unison throughout.
@@ -99,14 +95,14 @@ test "low guests are listed second, and the ending says whether it's octaves or 
 }
 
 test "a heading names the upper octave's note, and a low guest's line names their own" {
-  expect tell_of(67, ["Mia:G5", "Ted:G4:low", "Grandpa:B3:low"]) == """
+  expect tell_of(67, "Mia:G5 Ted:G4:low Grandpa:B3:low") == """
     Mia starts the song on G4, and 2 guests politely join in.
     Taking the tune an octave down, from G3: Ted, Grandpa.
     Line 1, where "to" climbs to C5:
       Grandpa (ceiling B3) gives up on C4 and slides down to C3.
     Still on the tune at the end: Mia (ceiling G5), Ted (ceiling G4).
     """
-  expect tell_of(76, ["Ted:D4:tenor:low"]) == """
+  expect tell_of(76, "Ted:D4:tenor:low") == """
     Ted tries to start the song on E4 but only reaches D4, and nobody joins in.
     Taking the tune an octave down, from E4: Ted.
     Line 1, on the very first note, E5:
@@ -116,24 +112,23 @@ test "a heading names the upper octave's note, and a low guest's line names thei
 }
 
 test "of two guests with the same reach, the first starts, on their own note" {
-  expect tell_of(67, ["Mia:G5", "Ted:G4:low"]).starts_with("Mia starts the song on G4,")
-  expect tell_of(67, ["Ted:G4:low", "Mia:G5"]).starts_with("Ted starts the song on G3,")
+  expect tell_of(67, "Mia:G5 Ted:G4:low").starts_with("Mia starts the song on G4,")
+  expect tell_of(67, "Ted:G4:low Mia:G5").starts_with("Ted starts the song on G3,")
 }
 
 test "those who come up are listed after any who stay low, and no longer count as low" {
-  expect tell_of(53, ["Gran:C5", "Bo:G4:low"]) == """
+  expect tell_of(53, "Gran:C5 Bo:G4:low") == """
     Gran starts the song on F3, and one guest politely joins in.
     Finding F2 too low, and coming up to F3: Bo.
     Nobody gives up. It's plain unison throughout.
     """
-  expect tell_of(51, ["Ted:G4:low", "Gran:C5", "Dad:F4:low"]) == """
+  expect tell_of(51, "Ted:G4:low Gran:C5 Dad:F4:low") == """
     Gran starts the song on Eb3, and 2 guests politely join in.
     Finding Eb2 too low, and coming up to Eb3: Ted, Dad.
     Nobody gives up. It's plain unison throughout.
     """
 
-  family = ["Dad:D4:low", "Grandpa:C4:low", "Bo:G4:low", "Mom:D5", "Gran:C5", "Mia:E5"]
-  expect tell_of(53, family) == """
+  expect tell(family, arrange_after_coming_up(family, 53)) == """
     Mia starts the song on F3, and 5 guests politely join in.
     Taking the tune an octave down, from F2: Dad, Grandpa.
     Finding F2 too low, and coming up to F3: Bo.
@@ -142,17 +137,17 @@ test "those who come up are listed after any who stay low, and no longer count a
 }
 
 test "a guest stays low on their floor, with nobody to join, or under a leap that's too high" {
-  expect tell_of(52, ["Gran:C5", "Dad:F4:low"]) == """
+  expect tell_of(52, "Gran:C5 Dad:F4:low") == """
     Dad starts the song on E2, and one guest politely joins in.
     Taking the tune an octave down, from E2: Dad.
     Nobody gives up. It's plain octaves throughout.
     """
-  expect tell_of(53, ["Dad:D4:low", "Bo:G4:low"]) == """
+  expect tell_of(53, "Dad:D4:low Bo:G4:low") == """
     Bo starts the song on F2, and one guest politely joins in.
     Taking the tune an octave down, from F2: Dad, Bo.
     Nobody gives up. It's plain unison throughout.
     """
-  expect tell_of(57, ["Gran:C5", "Bo:G4:low"]) == """
+  expect tell_of(57, "Gran:C5 Bo:G4:low") == """
     Bo starts the song on A2, and one guest politely joins in.
     Taking the tune an octave down, from A2: Bo.
     Nobody gives up. It's plain octaves throughout.
@@ -160,12 +155,11 @@ test "a guest stays low on their floor, with nobody to join, or under a leap tha
 }
 
 test "of two guests with one name, only the one who came up is listed" {
-  expect tell_of(53, ["Bo:G4", "Bo:G4:low"]).lines()[1]
-    == "Finding F2 too low, and coming up to F3: Bo."
+  expect tell_of(53, "Bo:G4 Bo:G4:low").lines()[1] == "Finding F2 too low, and coming up to F3: Bo."
 }
 
 test "a guest lands on the bass line's note rather than under it" {
-  expect tell_of(59, ["Mom:A4:alto", "Zeke:F4:treble", "Mia:Ab4:treble"]) == """
+  expect tell_of(59, "Mom:A4:alto Zeke:F4:treble Mia:Ab4:treble") == """
     Mom starts the song on B3, and 2 guests politely join in.
     Line 2, where "to" climbs to F#4:
       Zeke (ceiling F4) gives up and slides down to B3.
@@ -174,7 +168,7 @@ test "a guest lands on the bass line's note rather than under it" {
       Mom (ceiling A4) gives up and slides down to E4.
     Nobody is left on the tune. It was too high for everyone.
     """
-  expect tell_of(64, ["Zeke:F#4:treble", "Mia:A4:treble", "Mom:Bb4:alto"]) == """
+  expect tell_of(64, "Zeke:F#4:treble Mia:A4:treble Mom:Bb4:alto") == """
     Mom starts the song on E4, and 2 guests politely join in.
     Line 1, where "to" climbs to A4:
       Zeke (ceiling F#4) gives up and slides down to A3.
@@ -186,7 +180,7 @@ test "a guest lands on the bass line's note rather than under it" {
 }
 
 test "a guest lands clear of the bass line, or on it" {
-  expect tell_of(58, ["Abe:Ab3", "Ted:B3:tenor"]) == """
+  expect tell_of(58, "Abe:Ab3 Ted:B3:tenor") == """
     Ted starts the song on Bb3, and one guest politely joins in.
     Line 1, on the very first note, Bb3:
       Abe (ceiling Ab3) gives up and slides down to Eb3.
@@ -194,7 +188,7 @@ test "a guest lands clear of the bass line, or on it" {
       Ted (ceiling B3) gives up and slides down to Eb3.
     Nobody is left on the tune. It was too high for everyone.
     """
-  expect tell_of(66, ["Ted:A3:tenor", "Dad:C#4"]) == """
+  expect tell_of(66, "Ted:A3:tenor Dad:C#4") == """
     Dad tries to start the song on F#4 but only reaches C#4, and one guest politely joins in.
     Line 1, on the very first note, F#4:
       Ted (ceiling A3) gives up and slides down to B2.
@@ -204,14 +198,14 @@ test "a guest lands clear of the bass line, or on it" {
 }
 
 test "a guest who can't reach the bass line keeps clear of it, but the low tune comes first" {
-  expect tell_of(57, ["Ted:F3:tenor", "Abe:G3"]) == """
+  expect tell_of(57, "Ted:F3:tenor Abe:G3") == """
     Abe tries to start the song on A3 but only reaches G3, and one guest politely joins in.
     Line 1, on the very first note, A3:
       Ted (ceiling F3) gives up and slides down to F#2.
       Abe (ceiling G3) gives up and slides down to D3.
     Nobody is left on the tune. It was too high for everyone.
     """
-  expect tell_of(55, ["Abe:G3", "Tom:G3:tenor", "Bo:B3:low"]) == """
+  expect tell_of(55, "Abe:G3 Tom:G3:tenor Bo:B3:low") == """
     Bo starts the song on G2, and 2 guests politely join in.
     Taking the tune an octave down, from G2: Bo.
     Line 1, where "birth-" climbs to A3:
@@ -222,8 +216,8 @@ test "a guest who can't reach the bass line keeps clear of it, but the low tune 
 }
 
 test "a low guest who'd miss the upper leap stays under their floor, from the usual start too" {
-  expect harmony.too_high_for(["Bea:A4", "Bo:G4:low"].map(text => guests.parse(text))) == 58
-  expect tell_of(58, ["Bea:A4", "Bo:G4:low"]) == """
+  expect harmony.too_high_for(party_of("Bea:A4 Bo:G4:low")) == 58
+  expect tell_of(58, "Bea:A4 Bo:G4:low") == """
     Bo starts the song on Bb2, and one guest politely joins in.
     Taking the tune an octave down, from Bb2: Bo.
     Line 3, at the great leap to Bb4:
@@ -234,7 +228,7 @@ test "a low guest who'd miss the upper leap stays under their floor, from the us
 
 test "each guest is listed once, where their notes leave the tune" (seed: Int, opening: Opening) {
   party = guests.invite(seed, 8)
-  arranged = arrange(party, opening)
+  arranged = arrange_after_coming_up(party, opening)
   printout = tell(party, arranged)
   lines = printout.lines()
   for part in arranged {
@@ -326,7 +320,7 @@ fn check_against_model(typed: [Guest], opening: Opening) {
     came_up.push(guest.name)
   }
 
-  printout = tell(typed, arrange(typed, opening))
+  printout = tell(typed, arrange_after_coming_up(typed, opening))
   rest = model(harmony.arrange(party, opening), came_up, opening)
   expect printout.ends_with(rest)
 
@@ -363,13 +357,12 @@ test "the largest invited party's printout agrees with the model, from every sta
 }
 
 test "the printout of a party in two octaves agrees with the model, from every start" {
-  typed = ["Mom:D5", "Dad:D4:low", "Gran:C5", "Bo:G4:low", "Grandpa:C4:low", "Mia:G5", "Abe:F4"]
-  check_against_model(typed.map(text => guests.parse(text)), each(48..=96))
+  party = party_of("Mom:D5 Dad:D4:low Gran:C5 Bo:G4:low Grandpa:C4:low Mia:G5 Abe:F4")
+  check_against_model(party, each(48..=96))
 }
 
 test "guests who have the same name and ceiling are each listed" {
-  twin = guests.parse("Ann:A4")
-  check_against_model([twin, guests.parse("Bo:D5"), twin], each(57, 58, 63, 70))
+  check_against_model(party_of("Ann:A4 Bo:D5 Ann:A4"), each(57, 58, 63, 70))
 }
 
 // Returns the note that a line leaves its guest on, which is the last that it names. A ceiling is
@@ -389,7 +382,7 @@ test "whatever note the printout leaves a guest on, their voice holds it there" 
 ) {
   zed = Guest { name: "Zed", ceiling, voice: :alto, is_low }
   party = guests.invite(seed, others) + allowed_from(opening, [zed])
-  arranged = arrange(party, opening)
+  arranged = arrange_after_coming_up(party, opening)
   printout = tell(party, arranged)
   lines = printout.lines()
   var rng = random.new(seed)
