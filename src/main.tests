@@ -88,9 +88,23 @@ test "each landing in the printout is heard in the saved file, where it says" wi
 test "with no options, a unison of eight falls open at the leap" with scenarios {
   set_time_limit(120s)
   with_tool(() => {
-    printout = run_command("").stdout
-    expect printout.starts_with("Uncle Rufus starts the song on B3, and 7 guests politely join in.")
-    expect printout.contains("Uncle Rufus (ceiling B4) is still up there, alone, at the end.")
+    expect run_command("") == CommandResult {
+      stdout: """
+        Uncle Rufus starts the song on B3, and 7 guests politely join in.
+        Line 2, where "to" climbs to F#4:
+          Grandpa Luis (ceiling F4) gives up and slides down to B2.
+        Line 3, at the great leap to B4:
+          Old Henrik (ceiling G4) gives up and slides down to Ab3.
+          Cousin Sam (ceiling Ab4) gives up and slides down to E3.
+          Mom (ceiling Ab4) gives up and slides down to B3.
+          Grandma Rose (ceiling A4) gives up and slides down to Ab3.
+          Cousin Wren (ceiling A4) gives up and slides down to B3.
+          Cousin Ada (ceiling Bb4) gives up and slides down to E4.
+        Uncle Rufus (ceiling B4) is still up there, alone, at the end.
+        Saved too-high.wav.
+
+        """,
+    }
 
     sound = play_saved("too-high.wav")
     unison = excerpt(sound, 0, 1.3, 0.6)
@@ -277,6 +291,24 @@ test "the default start goes by low as it was typed, though the guest comes up" 
   })
 }
 
+test "the default start may be too high for everyone, low or not" with scenarios {
+  set_time_limit(120s)
+  with_tool(() => {
+    expect run_command("-g Dad:A3:low -g Ann:A4") == CommandResult {
+      stdout: """
+        Dad starts the song on Bb2, and one guest politely joins in.
+        Taking the tune an octave down, from Bb2: Dad.
+        Line 3, at the great leap to Bb4:
+          Dad (ceiling A3) gives up on Bb3 and slides down to Eb3.
+          Ann (ceiling A4) gives up and slides down to Bb3.
+        Nobody is left on the tune. It was too high for everyone.
+        Saved too-high.wav.
+
+        """,
+    }
+  })
+}
+
 test "a mistake in the options is explained" with scenarios {
   with_tool(() => {
     expect is_refused("--start H4", "--start is a note from C2 to C7")
@@ -351,7 +383,15 @@ test "the Saved line shows an odd byte, a line break or an escape character as a
   })
 }
 
-test "it prints spaces, quotes, accents and backslashes as they are" with scenarios {
+test "the Saved line shows a bell, a backspace or a direction mark as an escape" with scenarios {
+  set_time_limit(120s)
+  with_tool(() => {
+    expect saved_line("a\u{7}\nb.wav") == `Saved a\x07\x0ab.wav.` + "\n"
+    expect saved_line("a\u{8}\u{202e}b.wav") == `Saved a\x08\xe2\x80\xaeb.wav.` + "\n"
+  })
+}
+
+test "the Saved line shows spaces, quotes, accents and backslashes as they are" with scenarios {
   set_time_limit(120s)
   with_tool(() => {
     for name in [`Zoë "at" 9.wav`, `{"it's"}\x` + "\t.wav"] {

@@ -24,6 +24,59 @@ test "guests are listed in the order that they give up" {
     """
 }
 
+test "there's a heading for each of the five places, however the black keys were typed" {
+  expect tell_of(60, "Flo:G#4 Di:Gb4 Cy:D#4 Eve:ab4 Al:Db4 Zed:B3 Bo:C5") == """
+    Bo starts the song on C4, and 6 guests politely join in.
+    Line 1, on the very first note, C4:
+      Zed (ceiling B3) gives up and slides down to F2.
+    Line 1, where "birth-" climbs to D4:
+      Al (ceiling C#4) gives up and slides down to F3.
+    Line 1, where "to" climbs to F4:
+      Cy (ceiling Eb4) gives up and slides down to A3.
+    Line 2, where "to" climbs to G4:
+      Di (ceiling F#4) gives up and slides down to E3.
+    Line 3, at the great leap to C5:
+      Flo (ceiling Ab4) gives up and slides down to C4.
+      Eve (ceiling Ab4) gives up and slides down to A3.
+    Bo (ceiling C5) is still up there, alone, at the end.
+    """
+}
+
+test "twins may land on different notes" {
+  expect tell_of(62, "Ann:A4 Bo:E5:tenor Ann:A4") == """
+    Bo starts the song on D4, and 2 guests politely join in.
+    Line 3, at the great leap to D5:
+      Ann (ceiling A4) gives up and slides down to G3.
+      Ann (ceiling A4) gives up and slides down to B3.
+    Bo (ceiling E5) is still up there, alone, at the end.
+    """
+}
+
+test "each guest in a party of sixteen is listed with their own landing" {
+  party = guests.invite(7, 16)
+  expect tell(party, harmony.arrange(party, harmony.too_high_for(party))) == """
+    Uncle Dev starts the song on C4, and 15 guests politely join in.
+    Line 2, where "to" climbs to G4:
+      Grandpa Luis (ceiling F#4) gives up and slides down to C3.
+      Old Henrik (ceiling F#4) gives up and slides down to E3.
+    Line 3, at the great leap to C5:
+      Dad (ceiling G4) gives up and slides down to F3.
+      Aunt Imelda (ceiling Ab4) gives up and slides down to F3.
+      Big Tom (ceiling Ab4) gives up and slides down to A3.
+      Mom (ceiling Ab4) gives up and slides down to A3.
+      Cousin Sam (ceiling A4) gives up and slides down to F3.
+      Cousin Joel (ceiling A4) gives up and slides down to C4.
+      Cousin Yusuf (ceiling A4) gives up and slides down to F3.
+      Young Ollie (ceiling Bb4) gives up and slides down to F4.
+      Nana Pearl (ceiling Bb4) gives up and slides down to A3.
+      Cousin Wren (ceiling Bb4) gives up and slides down to C4.
+      Aunt Bea (ceiling Bb4) gives up and slides down to C4.
+      Cousin Priya (ceiling B4) gives up and slides down to F4.
+      Little Mia (ceiling B4) gives up and slides down to A3.
+    Uncle Dev (ceiling Eb5) is still up there, alone, at the end.
+    """
+}
+
 test "the last line says who is left" {
   expect tell_of(48, "Bea:A4") == """
     Bea starts the song on C3, and nobody joins in.
