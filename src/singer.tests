@@ -58,48 +58,37 @@ test "a note at the ceiling is only a little flat, and one above it isn't reache
   expect hold(81.0, seed).all(frame => frame.pitch <= 69.0)
 }
 
-test "every note of a part is reached, and nothing jumps" (
-  guest: Guest,
-  opening: Opening,
-  seed: Int,
-) {
+// The last guest in the party reaches every note of their part, and nothing in their voice jumps.
+fn check_last_singer(party: [Guest], opening: Opening, seed: Int, loudness_step: F64) {
   var rng = random.new(seed)
-  arranged = harmony.arrange(allowed_from(opening, [guest]), opening)
-  frames = perform(phrasing.plan(arranged, 0, edit rng), guest.ceiling, edit rng)
+  (arranged, last) = (harmony.arrange(party, opening), party.size - 1)
+  frames = perform(phrasing.plan(arranged, last, edit rng), party[last].ceiling, edit rng)
   for step, note in song.notes {
     frame = frames[curves.frame_at(song.onset(step) + 0.88 * note.seconds)]
-    expect frame.pitch.is_near(F64(arranged[0].pitches[step]), 0.9) and frame.loudness > 0.05
+    expect frame.pitch.is_near(F64(arranged[last].pitches[step]), 0.9) and frame.loudness > 0.05
   }
 
   for at in 1..frames.size {
     expect frames[at].pitch.is_near(frames[at - 1].pitch, 0.8)
-    expect frames[at].loudness.is_near(frames[at - 1].loudness, 0.05)
+    expect frames[at].loudness.is_near(frames[at - 1].loudness, loudness_step)
     expect frames[at].air.is_near(frames[at - 1].air, 0.02)
+    expect frames[at].openness.is_near(frames[at - 1].openness, 0.05)
+    expect frames[at].strain.is_near(frames[at - 1].strain, 0.25)
   }
 }
 
-// The others are there to change how this guest sings: they may come in late, or sing out.
-test "any guest in any party reaches their notes, and moves smoothly" (
+test "any guest, alone or in a party, reaches their notes and moves smoothly" (
   guest: Guest,
   others: guests.Invitations,
   opening: Opening,
   seed: Int,
 ) {
-  var rng = random.new(seed)
-  arranged = harmony.arrange(guests.invite(seed, others) + allowed_from(opening, [guest]), opening)
-  frames = perform(phrasing.plan(arranged, others, edit rng), guest.ceiling, edit rng)
-  for step, note in song.notes {
-    frame = frames[curves.frame_at(song.onset(step) + 0.88 * note.seconds)]
-    expect frame.pitch.is_near(F64(arranged[others].pitches[step]), 0.9) and frame.loudness > 0.05
-  }
+  alone = allowed_from(opening, [guest])
+  check_last_singer(alone, opening, seed, loudness_step: 0.05)
 
-  // Someone who sings out is up to 2.2 times as loud, and their attack is steeper to match.
-  for at in 1..frames.size {
-    expect frames[at].pitch.is_near(frames[at - 1].pitch, 0.8)
-    expect frames[at].loudness.is_near(frames[at - 1].loudness, 2.2 * 0.05)
-    expect frames[at].openness.is_near(frames[at - 1].openness, 0.05)
-    expect frames[at].strain.is_near(frames[at - 1].strain, 0.25)
-  }
+  // In a party they may come in late, or sing out. Someone who sings out is up to 2.2 times as
+  // loud, and their attack is steeper to match.
+  check_last_singer(guests.invite(seed, others) + alone, opening, seed, loudness_step: 2.2 * 0.05)
 }
 
 test "the mouth opens to the vowel that's meant" (seed: Int) {
