@@ -353,7 +353,7 @@ spec fn is_bass(arranged: [Part], step: Step, holder: Int?) -> Bool {
 
 // Of those who have given up by this step, the bass line goes to whoever can get lowest. That
 // needn't be the lowest ceiling, which may be a child's.
-fn find_bass(arranged: [Part], step: Step) -> Int? {
+pub fn find_bass(arranged: [Part], step: Step) -> Int? {
   claim is_bass(arranged, step, result)
 
   var lower = List.filled_by(arranged.size, at => at)

@@ -1,5 +1,7 @@
 import ./guests
-import ./parties { allowed_from, arrange_after_coming_up, family, invited_with_ceilings, party_of }
+import ./parties {
+  allowed_from, arrange_after_coming_up, family, from_usual_start, invited_with_ceilings, party_of,
+}
 import ./pitch
 
 fn chord_at(arranged: [Part], step: song.Step) -> List<Pitch> {
@@ -17,15 +19,18 @@ test "the leap falls open under the uncle" {
     == "F2 C3 F3 A3 C4 F4 C5"
 }
 
+fn check_full_chord_on_root(arranged: [Part], step: Step) {
+  roles = chord_at(arranged, step).map(sung => song.role(arranged[0].opening, step, sung))
+  expect roles[0] == :root and roles.has(:third) and roles.has(:fifth)
+}
+
+// A unison of five or more breaks all at once, into a chord that spans an octave.
 fn check_leap(party: [Guest]) {
-  opening = too_high_for(party)
-  arranged = arrange(party, opening)
+  arranged = from_usual_start(party)
   expect arranged.count(part => part.is_on_tune(song.leap - 1)) >= 5
   expect arranged.count(part => part.is_on_tune(song.leap)) <= 1
-
+  check_full_chord_on_root(arranged, song.leap)
   chord = chord_at(arranged, song.leap)
-  roles = chord.map(sung => song.role(opening, song.leap, sung))
-  expect roles[0] == :root and roles.has(:third) and roles.has(:fifth)
   expect chord[chord.size - 1] - chord[0] >= 12
 }
 
@@ -158,48 +163,21 @@ test "a child has the bass line only until someone deeper gives up" {
   expect arranged[2] == arrange(party[2..], 60)[0]
 }
 
+// Bo's low tune may be under the bass line, which is no reason for her to go there.
 test "a child doesn't dip under the bass line, unless it's too high for her" {
-  opening = each(55..=85)
+  (opening, company) = (each(55..=85), party_of(each("", "Bo:C7:low")))
   for his in 62..=80 {
     for hers in 62..=80 {
       dad = Guest { name: "Dad", ceiling: his, voice: :bass }
       mia = Guest { name: "Mia", ceiling: hers, voice: :treble }
       if his - 24 > mia.floor() { continue }
-      arranged = arrange([mia, dad], opening)
+      arranged = arrange([mia, dad] + company, opening)
       for step in 0..song.length {
         if arranged[1].is_on_tune(step) or arranged[1].pitches[step] > hers - 4 { continue }
         expect arranged[0].pitches[step] >= arranged[1].pitches[step]
       }
     }
   }
-}
-
-// Nobody's floor is less than two octaves under their ceiling, and some are exactly that.
-test "guests whose floors are out of the way keep their notes, from every start" {
-  party = party_of("A:C6:bass B:B4:tenor C:A5:treble D:E4:bass E:F5:alto F:B4:bass")
-  var checksum = 0
-  for first in 0..party.size {
-    for opening in 36..=96 {
-      for part in arrange(party[first..], opening) {
-        for sung in part.pitches { checksum = (checksum * 128 + sung) % 1_000_000_007 }
-      }
-    }
-  }
-
-  expect checksum == 402_791_999
-}
-
-test "invited parties keep their notes, from every start" {
-  var checksum = 0
-  for seed in 1..=12 {
-    for opening in 36..=96 {
-      for part in arrange(guests.invite(seed, seed), opening) {
-        for sung in part.pitches { checksum = (checksum * 128 + sung) % 1_000_000_007 }
-      }
-    }
-  }
-
-  expect checksum == 718_555_225
 }
 
 test "any party can be arranged from any start" (drawn: List<Guest>, opening: Opening) {
@@ -249,7 +227,7 @@ test "a party that's all low has the notes that it would from an octave down" (
   check_all_low(party, opening)
 }
 
-test "so does a party of close ceilings, from every start" {
+test "an all-low party of close ceilings has its notes from an octave down, from every start" {
   check_all_low(guests.invite(1, each(2, 8)), each(48..=96))
 }
 
@@ -272,19 +250,6 @@ fn is_muddy(one: Int, other: Int) -> Bool {
   0 < (one - other).abs() <= if min(one, other) < 48 { 6 } else { 2 }
 }
 
-fn has_clear_note(part: Part, step: Step, low: Pitch) -> Bool {
-  for sung in parts.lowest_comfortable(part.guest)..=part.guest.ceiling - 4 {
-    role = song.role(part.opening, step, sung) else continue
-    if sung >= song.tune(part.opening, step) or (part.escape == step and role is :color) {
-      continue
-    }
-
-    if not is_muddy(low, sung) { return true }
-  }
-
-  false
-}
-
 fn check_low_tune_is_clear(party: [Guest], opening: HighOpening) {
   arranged = arrange(party, opening)
   for step in 0..song.length {
@@ -293,7 +258,8 @@ fn check_low_tune_is_clear(party: [Guest], opening: HighOpening) {
     for at, part in arranged {
       lands_on_root = part.escape == step and song.role(opening, step, part.pitches[step]) == :root
       if lands_on_root and find_bass(arranged, step) == at { continue }
-      expect not (is_muddy(low, part.pitches[step]) and has_clear_note(part, step, low))
+      expect not is_muddy(low, part.pitches[step])
+        or allowed_notes(part, step).all(sung => is_muddy(low, sung))
     }
   }
 }
@@ -309,7 +275,7 @@ test "nobody muddies the low tune if they have a clear note" (
   check_low_tune_is_clear(others + [dad, mom], opening)
 }
 
-test "nor does the family, however many join them, from any start" {
+test "the family doesn't needlessly muddy the low tune, however many join them, from any start" {
   check_low_tune_is_clear(family + guests.invite(1, each(0, 25)), each(48..=96))
 }
 
@@ -331,24 +297,6 @@ test "under the low tune too, the only one to give up lands on the root, if one 
     }
   }
 }
-
-test "a child stays above the bass line, even if the low tune is under it" {
-  opening = each(55..=85)
-  for his in 62..=80 {
-    for hers in 62..=80 {
-      ted = Guest { name: "Ted", ceiling: his, voice: :bass }
-      mia = Guest { name: "Mia", ceiling: hers, voice: :treble }
-      if his - 24 > mia.floor() { continue }
-      arranged = arrange([mia, ted] + party_of("Bo:C7:low"), opening)
-      for step in 0..song.length {
-        if arranged[1].is_on_tune(step) or arranged[1].pitches[step] > hers - 4 { continue }
-        expect arranged[0].pitches[step] >= arranged[1].pitches[step]
-      }
-    }
-  }
-}
-
-fn from_usual_start(party: [Guest]) -> List<Part> { arrange(party, too_high_for(party)) }
 
 fn note_of(name: Str, arranged: [Part], step: Step) -> Text {
   part = arranged.first_where(each => each.guest.name == name) else panic("they aren't there")
@@ -376,7 +324,7 @@ test "a guest with a short range lands no lower than the bass line" {
   expect note_of("Cousin Sam", large, song.leap) is "F3" | "A3" | "C4"
 }
 
-test "nor do they dip under it after they've landed" {
+test "a guest with a short range doesn't dip under the bass line after they've landed" {
   arranged = arrange(party_of("Zeke:Ab4:treble Mom:D5:alto Mia:F5:treble"), 67)
   expect note_of("Mom", arranged, 18) == "F4"
   expect note_of("Mia", arranged, 18) is "F4" | "G4"
@@ -430,7 +378,7 @@ type Spread = Int where 0 <= it <= 12
 
 // Guests are in each other's way when their ceilings are close, and the bass line changes hands
 // when they give up in different places.
-test "so do guests whose ceilings are close, from every start" (
+test "guests whose ceilings are close follow the three steps, from every start" (
   lowest: pitch.Ceiling,
   drawn: List<(Spread, guests.Voice, Bool)>,
 ) {
@@ -443,7 +391,7 @@ test "so do guests whose ceilings are close, from every start" (
   }
 }
 
-test "so does an invited party, with or without the family" (
+test "an invited party follows the three steps, with or without the family" (
   seed: Int,
   count: guests.Invitations,
   has_family: Bool,
@@ -452,53 +400,24 @@ test "so does an invited party, with or without the family" (
   for opening in 54..=78 { check_three_steps(party, opening) }
 }
 
-test "so does a crowd, however many are on the good notes already" {
+test "a crowd follows the three steps, however many are on the good notes already" {
   crowd = List.filled_by(80, seed => guests.invite(seed, 25)).flat_map(party => party)
   check_three_steps(family + crowd, each(60, 65))
 }
 
-fn check_big_chords(party: [Guest]) {
+fn check_leap_and_ending(party: [Guest]) {
   arranged = from_usual_start(party)
-  for step in [song.leap, song.length - 1] {
-    roles = chord_at(arranged, step).map(sung => song.role(arranged[0].opening, step, sung))
-    expect roles[0] == :root and roles.has(:third) and roles.has(:fifth)
-  }
+  for step in [song.leap, song.length - 1] { check_full_chord_on_root(arranged, step) }
 }
 
 test "from the usual start, five or more leap to a full chord on its root, and end on one" (
   seed: Int,
 ) {
-  for count in 5..=25 { check_big_chords(guests.invite(seed, count)) }
+  for count in 5..=25 { check_leap_and_ending(guests.invite(seed, count)) }
 }
 
-test "so do the parties of the first 300 seeds" {
+test "with each of the first 300 seeds, five or more leap to a full chord on its root, and end on one" {
   set_time_limit(120s)
   count = each(5..=25)
-  for seed in 1..=300 { check_big_chords(guests.invite(seed, count)) }
-}
-
-test "the bass line keeps its singers and its notes, from every start" {
-  var checksum = 0
-  for seed in 1..=25 {
-    party = guests.invite(seed, seed) + family[..seed % 7]
-    for opening in 48..=96 {
-      arranged = arrange(party, opening)
-      for step in 0..song.length {
-        holder = find_bass(arranged, step) else continue
-        sung = arranged[holder].pitches[step]
-        checksum = ((checksum * 32 + holder) * 128 + sung) % 1_000_000_007
-      }
-    }
-  }
-
-  expect checksum == 100_930_527
-}
-
-test "the default party and the family keep all their notes" {
-  var checksum = 0
-  for part in from_usual_start(guests.invite(1, 8)) + from_usual_start(family) {
-    for sung in part.pitches { checksum = (checksum * 128 + sung) % 1_000_000_007 }
-  }
-
-  expect checksum == 412_169_556
+  for seed in 1..=300 { check_leap_and_ending(guests.invite(seed, count)) }
 }

@@ -27,3 +27,7 @@ pub fn allowed_from(opening: Opening, party: [Guest]) -> List<Guest> {
 pub fn arrange_after_coming_up(party: [Guest], opening: Opening) -> List<Part> {
   harmony.arrange(guests.settle_octaves(party, opening), opening)
 }
+
+pub fn from_usual_start(party: [Guest]) -> List<Part> {
+  harmony.arrange(party, harmony.too_high_for(party))
+}

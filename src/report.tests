@@ -2,7 +2,7 @@ import random
 import ./curves
 import ./guests { Guest }
 import ./harmony
-import ./parties { allowed_from, arrange_after_coming_up, family, party_of }
+import ./parties { allowed_from, arrange_after_coming_up, family, from_usual_start, party_of }
 import ./phrasing
 import ./pitch { Opening }
 
@@ -54,7 +54,7 @@ test "twins may land on different notes" {
 
 test "each guest in a party of sixteen is listed with their own landing" {
   party = guests.invite(7, 16)
-  expect tell(party, harmony.arrange(party, harmony.too_high_for(party))) == """
+  expect tell(party, from_usual_start(party)) == """
     Uncle Dev starts the song on C4, and 15 guests politely join in.
     Line 2, where "to" climbs to G4:
       Grandpa Luis (ceiling F#4) gives up and slides down to C3.
@@ -103,8 +103,7 @@ test "a child doesn't slide down among the basses" {
     Bo (ceiling D5) is still up there, alone, at the end.
     """
 
-  party = guests.invite(169, 8)
-  arranged = harmony.arrange(party, harmony.too_high_for(party))
+  arranged = from_usual_start(guests.invite(169, 8))
   mia = arranged.first_where(part => part.guest.name == "Little Mia") else panic("she's invited")
   expect mia.escape is some(step) and mia.pitches[step] >= 57
 }
