@@ -1,6 +1,7 @@
 // Who is at the party: guests that the user describes, and guests that a seed invites.
 import random
-import ./pitch { Ceiling, Opening, Pitch }
+import ./pitch { Ceiling, Opening, Pitch, octave }
+import ./song { Step }
 
 // The kind of voice sets its timbre and its floor. How high it can go is the guest's own.
 pub table Voice | floor: Pitch {
@@ -14,11 +15,18 @@ pub table Voice | floor: Pitch {
 pub data Guest { name: Text, ceiling: Ceiling, voice: Voice, is_low: Bool = false }
 
 // However low their ceiling is, a guest has an octave under it.
-pub fn Guest.floor(self) -> Pitch { min(@voice.floor, @ceiling - 12) }
+pub fn Guest.floor(self) -> Pitch { min(@voice.floor, @ceiling - octave) }
 
 // How many semitones the guest's own tune is under the upper octave.
-pub fn Guest.shift(self) -> Int {
-  if @is_low { 12 } else { 0 }
+fn Guest.shift(self) -> Int {
+  if @is_low { octave } else { 0 }
+}
+
+// The guest's own tune, which is an octave down if they're low.
+pub fn Guest.tune(self, opening: Opening, step: Step) -> Pitch {
+  claim result == if @is_low { song.tune(opening, step) - 12 } else { song.tune(opening, step) }
+
+  song.tune(opening, step) - @shift()
 }
 
 // The highest note of the upper octave that the guest can follow.
@@ -28,7 +36,7 @@ pub fn Guest.reach(self) -> Pitch {
   @ceiling + @shift()
 }
 
-// Everyone's own opening has to be C2 or above.
+// Everyone's own first note has to be C2 or above.
 pub fn lowest_opening(party: [Guest]) -> Opening {
   if party.any(guest => guest.is_low) { 48 } else { 36 }
 }
@@ -37,9 +45,10 @@ pub fn lowest_opening(party: [Guest]) -> Opening {
 pub fn settle_octaves(party: [Guest], opening: Opening) -> List<Guest> {
   claim result.size == party.size
   claim every at, guest in party {
+    (low_first_note, upper_leap) = (opening - 12, opening + 12)
     comes_up = (any other in party { not other.is_low })
-      and opening - 12 < guest.floor()
-      and opening + 12 <= guest.ceiling
+      and low_first_note < guest.floor()
+      and upper_leap <= guest.ceiling
 
     result[at] == Guest { ..guest, is_low: guest.is_low and not comes_up }
   }
@@ -51,7 +60,7 @@ pub fn settle_octaves(party: [Guest], opening: Opening) -> List<Guest> {
 // A guest who couldn't make the leap up there stays low. Otherwise they'd give up from this start
 // and not from a higher one, and starting higher must never make anyone give up later.
 fn Guest.would_come_up(self, opening: Opening) -> Bool {
-  opening - 12 < @floor() and opening + 12 <= @ceiling
+  @tune(opening, 0) < @floor() and song.tune(opening, song.leap) <= @ceiling
 }
 
 // If a guest comes up, the very same party sings as if their `low` had been left off.

@@ -3,7 +3,7 @@
 // parts.stet has the rules on which notes a guest may sing at all.
 import ./guests { Guest }
 import ./parts { Choice, Part }
-import ./pitch { Opening, Pitch }
+import ./pitch { Opening, Pitch, octave }
 import ./song { Role, Step }
 
 // Where a guest sits among the lower parts.
@@ -14,6 +14,8 @@ type Seat = bottom | top | middle
 // it may be too low or too high to start from.
 pub fn too_high_for(party: [Guest]) -> Pitch {
   require not party.is_empty()
+
+  // The leap is 12 semitones above the opening.
   claim party.count(guest => guest.reach() >= result + 12) <= min(party.size - 1, 1)
 
   // It's only just too high: from a semitone lower, two could reach the leap, or a lone guest.
@@ -34,17 +36,14 @@ pub fn too_high_for(party: [Guest]) -> Pitch {
     count_join(reaches[..runner_up], reaches[runner_up..], each => each >= top)
   }
 
-  reaches[runner_up] - 11
+  reaches[runner_up] + 1 - song.leap_rise
 }
 
-// Returns the parts in the order of the guests. The opening is the upper octave's.
+// Returns the parts in the order of the guests.
 pub fn arrange(party: [Guest], opening: Opening) -> List<Part> {
   require opening >= guests.lowest_opening(party)
   claim result.size == party.size
-  claim every at, part in result {
-    part.guest == party[at]
-      and part.opening == if party[at].is_low { opening - 12 } else { opening }
-  }
+  claim every at, part in result { part.guest == party[at] and part.opening == opening }
 
   // Everyone else on a lower part keeps as clear as they can of the low tune and the bass line.
   claim every step in 0..song.length {
@@ -154,15 +153,15 @@ spec fn has_same_escapes(one: [Part], other: [Part]) -> Bool {
 pub proof fn a_higher_start_is_no_poorer(party: [Guest], low: Opening, high: Opening, step: Step) {
   require guests.lowest_opening(party) <= low <= high
   claim if arrange(party, low) returns lower and arrange(party, high) returns higher {
-    lower.count(part => part.pitches[step] < song.tune(part.opening, step))
-      <= higher.count(part => part.pitches[step] < song.tune(part.opening, step))
+    lower.count(part => part.pitches[step] < part.tune(step))
+      <= higher.count(part => part.pitches[step] < part.tune(step))
   }
 
   // It's so guest by guest.
   prove if arrange(party, low) returns lower and arrange(party, high) returns higher {
     every at in 0..party.size {
-      if lower[at].pitches[step] < song.tune(lower[at].opening, step) {
-        higher[at].pitches[step] < song.tune(higher[at].opening, step)
+      if lower[at].pitches[step] < lower[at].tune(step) {
+        higher[at].pitches[step] < higher[at].tune(step)
       }
     }
   }
@@ -225,9 +224,9 @@ pub proof fn the_tune_is_in_strict_octaves(party: [Guest], opening: Opening, ste
 
 // Everyone starts out with a part that ignores the others.
 fn sing_alone(guest: Guest, opening: Opening) -> Part {
-  claim result.guest == guest and result.opening == opening - guest.shift()
+  claim result.guest == guest and result.opening == opening
 
-  parts.sing(guest, opening - guest.shift(), _ => 0)
+  parts.sing(guest, opening, _ => 0)
 }
 
 // A guest who gives up: their position in the party, and their rank among all those who do.
@@ -316,8 +315,8 @@ fn take_turn(
   bass_line: [Int?],
   heard: [Sound; song.length],
 ) -> Part {
-  require bass_line.size == song.length, opening - guest.shift() >= 36
-  claim result.guest == guest and result.opening == opening - guest.shift()
+  require bass_line.size == song.length
+  claim result.guest == guest and result.opening == opening
   claim every step, sound in heard {
     if bass_line[step] != turn.at and sound.bass is some(bass) {
       keeps_clear(result, step, sound.low_tune, bass)
@@ -325,7 +324,7 @@ fn take_turn(
   }
 
   upper_seat: Seat = if turn.rank == turn.leavers - 1 { :top } else { :middle }
-  parts.sing(guest, opening - guest.shift(), choice => {
+  parts.sing(guest, opening, choice => {
     seat: Seat = if bass_line[choice.step] == turn.at { :bottom } else { upper_seat }
     taste = effort(choice, home_of(guest, seat, turn.rank, turn.leavers))
       + heard[choice.step].cost(choice, seat, song.tune(opening, choice.step))
@@ -369,7 +368,7 @@ pub fn find_bass(arranged: [Part], step: Step) -> Int? {
 fn home_of(guest: Guest, seat: Seat, rank: Int, leavers: Int) -> Int {
   lowest = parts.lowest_comfortable(guest)
   if seat is :bottom { return lowest + 5 }
-  max(guest.ceiling - 16 + 12 * rank / (leavers - 1), lowest)
+  max(guest.ceiling - 16 + octave * rank / (leavers - 1), lowest)
 }
 
 // A singer likes small steps, and to stay near home.
@@ -390,7 +389,7 @@ type Sound {
 }
 
 fn hear_tune(arranged: [Part], opening: Opening) -> [Sound; song.length] {
-  proved require every part in arranged { part.opening == opening - part.guest.shift() }
+  proved require every part in arranged { part.opening == opening }
   claim every step, sound in result {
     sound.bass is none and sound.low_tune == low_tune_of(arranged, opening, step)
   }
@@ -495,7 +494,7 @@ fn Sound.cost(self, choice: Choice, seat: Seat, tune: Pitch) -> Int {
   if choice.role is :color and not (@has(:root) and @has(:third) and @has(:fifth)) { cost += 60 }
 
   // Once the tune is abandoned, the top voice picks up what it can of it in a lower octave.
-  if seat is :top and not @has_tune and (tune - choice.pitch) % 12 == 0 { cost -= 55 }
+  if seat is :top and not @has_tune and (tune - choice.pitch) % octave == 0 { cost -= 55 }
 
   for other, voices in @by_pitch {
     if voices > 0 {

@@ -332,9 +332,10 @@ test "a guest with a short range doesn't dip under the bass line after they've l
 
 // Returns what a guest on a lower part may sing, whatever the others do.
 fn allowed_notes(part: Part, step: Step) -> List<Int> {
+  own_tune = song.tune(part.opening, step) - if part.guest.is_low { 12 } else { 0 }
   List.filled_by(21, at => part.guest.ceiling - 24 + at).filter(sung => {
     sung >= part.guest.floor()
-      and sung < song.tune(part.opening, step)
+      and sung < own_tune
       and song.role(part.opening, step, sung) is some(role)
       and not (part.escape == step and role is :color)
   })

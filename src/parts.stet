@@ -1,26 +1,26 @@
-// What one guest sings. This module holds the rules, and the caller supplies the taste. The opening
-// and the tune here are the guest's own, so a low guest follows the same rules as any other.
+// What one guest sings. This module holds the rules, and the caller supplies the taste. The rules
+// go by the guest's own tune, so they're the same for a low guest as for any other.
 import ./guests { Guest }
-import ./pitch { Ceiling, Opening, Pitch }
+import ./pitch { Opening, Pitch }
 import ./song { Step }
 
 pub type Part {
   pub readonly guest: Guest,
-  pub readonly opening: Opening,  // The guest's own, which is an octave down if they're low.
-  pub readonly escape: Step?,     // The note on which the guest gives up, if there is one.
+  pub readonly opening: Opening,
+  pub readonly escape: Step?,  // The note on which the guest gives up, if there is one.
   pub readonly pitches: [Pitch; song.length],
 }
   // No note is above the ceiling.
   claim every step in 0..song.length { @pitches[step] <= @guest.ceiling }
-  claim is_first_too_high(@escape, @opening, @guest.ceiling)
+  claim is_first_too_high(@escape, @opening, @guest)
   claim every step in 0..song.length {
     follows_rules(@pitches[step], step, @escape, @opening, @guest)
   }
 
 // A guest gives up on the first note that's above their ceiling, and for no other reason.
-spec fn is_first_too_high(escape: Step?, opening: Opening, ceiling: Ceiling) -> Bool {
-  (every step in 0..(escape else song.length) { song.tune(opening, step) <= ceiling })
-    and if escape is some(step) { song.tune(opening, step) > ceiling }
+spec fn is_first_too_high(escape: Step?, opening: Opening, guest: Guest) -> Bool {
+  (every step in 0..(escape else song.length) { guest.tune(opening, step) <= guest.ceiling })
+    and if escape is some(step) { guest.tune(opening, step) > guest.ceiling }
 }
 
 // A guest sings the tune until the escape. From then on they're under the tune, in the chord, from
@@ -33,13 +33,16 @@ spec fn follows_rules(
   opening: Opening,
   guest: Guest,
 ) -> Bool {
-  if step < (escape else song.length) { return sung == song.tune(opening, step) }
-  sung < song.tune(opening, step)
+  if step < (escape else song.length) { return sung == guest.tune(opening, step) }
+  sung < guest.tune(opening, step)
     and guest.ceiling - 24 <= sung <= guest.ceiling - 4
     and sung >= guest.floor()
     and song.role(opening, step, sung) is some(role)
     and if escape == step { role != :color }
 }
+
+// The guest's own tune, whether or not they're still on it.
+pub fn Part.tune(self, step: Step) -> Pitch { @guest.tune(@opening, step) }
 
 pub fn Part.is_on_tune(self, step: Step) -> Bool { step < (@escape else song.length) }
 
@@ -54,11 +57,11 @@ pub fn find_starter(arranged: [Part]) -> Int {
   arranged.find_max_by(part => part.guest.reach()) else panic("a party has at least one guest")
 }
 
-pub fn find_escape(opening: Opening, ceiling: Ceiling) -> Step? {
-  claim is_first_too_high(result, opening, ceiling)
+pub fn find_escape(opening: Opening, guest: Guest) -> Step? {
+  claim is_first_too_high(result, opening, guest)
 
   for step in 0..song.length {
-    if song.tune(opening, step) > ceiling { return step }
+    if guest.tune(opening, step) > guest.ceiling { return step }
   }
 
   none
@@ -106,17 +109,17 @@ spec fn choice_of(
 pub fn sing<Cost: Ordered>(guest: Guest, opening: Opening, cost: fn(Choice) -> Cost) -> Part {
   claim result.guest == guest and result.opening == opening
   claim every step in 0..song.length {
-    before = if step == 0 { opening } else { result.pitches[step - 1] }
+    before = if step == 0 { guest.tune(opening, 0) } else { result.pitches[step - 1] }
     result.is_on_tune(step)
       or is_cheapest(result.pitches[step], before, step, result.escape, opening, guest, cost)
   }
 
-  escape = find_escape(opening, guest.ceiling)
-  var pitches: [Pitch; song.length] = [0; song.length], previous: Pitch = opening
+  escape = find_escape(opening, guest)
+  var pitches: [Pitch; song.length] = [0; song.length], previous = guest.tune(opening, 0)
   for step in 0..song.length {
-    invariant previous == if step == 0 { opening } else { pitches[step - 1] }
+    invariant previous == if step == 0 { guest.tune(opening, 0) } else { pitches[step - 1] }
     invariant every done in 0..step {
-      before = if done == 0 { opening } else { pitches[done - 1] }
+      before = if done == 0 { guest.tune(opening, 0) } else { pitches[done - 1] }
       done < (escape else song.length)
         or is_cheapest(pitches[done], before, done, escape, opening, guest, cost)
     }
@@ -124,7 +127,7 @@ pub fn sing<Cost: Ordered>(guest: Guest, opening: Opening, cost: fn(Choice) -> C
     pitches[step] = if escape is some(first) and step >= first {
       lower_note(guest, opening, first, step, previous, cost)
     } else {
-      song.tune(opening, step)
+      guest.tune(opening, step)
     }
 
     previous = pitches[step]
@@ -145,15 +148,15 @@ fn lower_note<Cost: Ordered>(
 ) -> Pitch {
   // Between a high floor and a low tune there may be just three semitones to choose from. But once
   // the tune has passed the ceiling, one of them is always in the chord.
-  proved require escape <= step and song.tune(opening, escape) > guest.ceiling
+  proved require escape <= step and guest.tune(opening, escape) > guest.ceiling
   claim lowest_comfortable(guest) <= result <= guest.ceiling - 4
-  claim result < song.tune(opening, step)
+  claim result < guest.tune(opening, step)
   claim song.role(opening, step, result) is some(role) and if step == escape { role != :color }
   claim is_cheapest(result, previous, step, escape, opening, guest, cost)
 
   is_landing = step == escape
   lowest = lowest_comfortable(guest)
-  highest = min(guest.ceiling - 4, song.tune(opening, step) - 1)
+  highest = min(guest.ceiling - 4, guest.tune(opening, step) - 1)
   plainest = plainest_role(opening, step, lowest, highest)
   var best: Pitch = song.pitch_from(opening, step, plainest, lowest)
   var least = cost(Choice { step, pitch: best, role: plainest, previous, is_landing })
@@ -185,16 +188,16 @@ fn plainest_role(opening: Opening, step: Step, lowest: Pitch, highest: Pitch) ->
   :color
 }
 
-// A start that's an octave or more under a guest's ceiling leaves them on the tune throughout.
+// A start that's an octave or more under a guest's reach leaves them on the tune throughout.
 pub proof fn a_low_start_gives_unison(part: Part) {
-  require part.opening + 12 <= part.guest.ceiling
+  require part.opening <= part.guest.reach() - 12
   claim part.escape is none
-  claim every step in 0..song.length { part.pitches[step] == song.tune(part.opening, step) }
+  claim every step in 0..song.length { part.pitches[step] == part.tune(step) }
 }
 
 // From any higher start, the guest has given up by the leap.
 pub proof fn a_high_start_breaks_by_the_leap(part: Part) {
-  require part.opening + 12 > part.guest.ceiling
+  require part.opening > part.guest.reach() - 12
   claim part.escape is some(step) and step <= song.leap
 }
 
@@ -221,12 +224,12 @@ pub proof fn nobody_sinks_out_of_their_voice(part: Part, step: Step) {
 // aside, they're the same note, or a third, a fourth, a fifth or a sixth apart.
 pub proof fn a_landing_is_consonant(part: Part) {
   claim if part.escape is some(step) {
-    (song.tune(part.opening, step) - part.pitches[step]) % 12 is 0 | 3 | 4 | 5 | 7 | 8 | 9
+    (part.tune(step) - part.pitches[step]) % 12 is 0 | 3 | 4 | 5 | 7 | 8 | 9
   }
 }
 
 // No two guests are ever a semitone apart, in any octave, which is the harshest of clashes.
 pub proof fn no_two_parts_grate(one: Part, other: Part, step: Step) {
-  require (one.opening - other.opening).abs() is 0 | 12
+  require (one.opening - other.opening) % 12 == 0  // They're in the same key.
   claim (one.pitches[step] - other.pitches[step]).floor_mod(12) != 1
 }

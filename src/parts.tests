@@ -1,17 +1,18 @@
 import ./pitch
 
-fn smooth_part(opening: Opening, ceiling: Ceiling) -> Part {
-  guest = Guest { name: "Ann", ceiling, voice: :alto }
-  sing(guest, opening, choice => (choice.pitch - choice.previous).abs())
+fn ann(ceiling: pitch.Ceiling) -> Guest { Guest { name: "Ann", ceiling, voice: :alto } }
+
+fn smooth_part(opening: Opening, ceiling: pitch.Ceiling) -> Part {
+  sing(ann(ceiling), opening, choice => (choice.pitch - choice.previous).abs())
 }
 
 test "from C4, each ceiling gives up where the tune first passes it" {
-  expect find_escape(60, 59) == 0
-  expect find_escape(60, each(60, 61)) == 2
-  expect find_escape(60, each(62..65)) == 4
-  expect find_escape(60, each(65, 66)) == 10
-  expect find_escape(60, each(67..72)) == song.leap
-  expect find_escape(60, 72) is none
+  expect find_escape(60, ann(59)) == 0
+  expect find_escape(60, ann(each(60, 61))) == 2
+  expect find_escape(60, ann(each(62..65))) == 4
+  expect find_escape(60, ann(each(65, 66))) == 10
+  expect find_escape(60, ann(each(67..72))) == song.leap
+  expect find_escape(60, ann(72)) is none
 }
 
 test "a guest who gives up at the leap doesn't go back to the tune" {

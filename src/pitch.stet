@@ -2,7 +2,10 @@
 
 pub type Pitch = Int where 0 <= it <= 127
 
-// The song can start anywhere from C2 to C7.
+pub const octave = 12
+
+// The song's first note, from C2 to C7. It's always the upper octave's, even for a low guest, whose
+// own notes come from `Guest.tune`.
 pub type Opening = Int where 36 <= it <= 96
 
 // A ceiling is from C3 to C7. The tune spans an octave, so the lowest opening suits any guest.
@@ -10,7 +13,7 @@ pub type Ceiling = Int where 48 <= it <= 96
 
 const names: List<Text> = ["C", "C#", "D", "Eb", "E", "F", "F#", "G", "Ab", "A", "Bb", "B"]
 
-pub fn name(pitch: Pitch) -> Text { "{names[pitch % 12]}{pitch / 12 - 1}" }
+pub fn name(pitch: Pitch) -> Text { "{names[pitch % octave]}{pitch / octave - 1}" }
 
 table semitones_above_c(letter: u8) -> Int? {
   'c'  => 0
@@ -33,8 +36,8 @@ pub fn parse(text: Str) -> Pitch? {
   }
 
   semitones = try semitones_above_c(letter.lower_ascii())
-  octave = try digit.to_digit(10)
-  Pitch.of(12 * (Int(octave) + 1) + semitones + accidental)
+  register = try digit.to_digit(10)
+  Pitch.of(octave * (Int(register) + 1) + semitones + accidental)
 }
 
 // A voice slides between pitches, so this takes fractions of a semitone.

@@ -1,7 +1,7 @@
 // The printout that tells who gave up where.
 import ./guests { Guest }
 import ./parts { Part }
-import ./pitch
+import ./pitch { Opening, octave }
 import ./song { Step }
 
 // The party is as it was typed, so a guest who's low there but not in their part has come up.
@@ -17,19 +17,19 @@ pub fn tell(party: [Guest], arranged: [Part]) -> Text {
   low = arranged.filter(part => part.guest.is_low)
   if low.first() is some(first) {
     names = low.map(part => part.guest.name).join(", ")
-    lines.push("Taking the tune an octave down, from {pitch.name(first.opening)}: {names}.")
+    lines.push("Taking the tune an octave down, from {pitch.name(first.tune(0))}: {names}.")
   }
 
   risers = risers_of(party, arranged)
   if risers.first() is some(first) {
     names = risers.map(part => part.guest.name).join(", ")
-    (lower, upper) = (pitch.name(first.opening - 12), pitch.name(first.opening))
+    (lower, upper) = (pitch.name(first.opening - octave), pitch.name(first.opening))
     lines.push("Finding {lower} too low, and coming up to {upper}: {names}.")
   }
 
   for step in 0..song.length {
     leavers = leavers_at(arranged, step)
-    if not leavers.is_empty() { lines.push(place(starter, step)) }
+    if not leavers.is_empty() { lines.push(place(starter.opening, step)) }
     for part in leavers { lines.push(giving_up(part, step)) }
   }
 
@@ -52,12 +52,12 @@ fn risers_of(party: [Guest], arranged: [Part]) -> List<Part> {
 // The claims below go by the notes that are sung, and not by what a part says of its escape.
 spec fn sings_tune_before(part: Part, end: Int) -> Bool {
   every step in 0..song.length {
-    if step < end { part.pitches[step] == song.tune(part.opening, step) }
+    if step < end { part.pitches[step] == part.tune(step) }
   }
 }
 
 spec fn leaves_tune_at(part: Part, step: Step) -> Bool {
-  sings_tune_before(part, step) and part.pitches[step] != song.tune(part.opening, step)
+  sings_tune_before(part, step) and part.pitches[step] != part.tune(step)
 }
 
 // Returns those who give up on this note, from the lowest reach to the highest.
@@ -65,6 +65,7 @@ fn leavers_at(arranged: [Part], step: Step) -> List<Part> {
   claim is_permutation(result, arranged.filter(part => leaves_tune_at(part, step)))
   claim every at in 1..result.size { result[at - 1].guest.reach() <= result[at].guest.reach() }
 
+  prove every part in arranged { leaves_tune_at(part, step) == (part.escape == step) }
   arranged.filter(part => part.escape == step).sorted_by(part => part.guest.reach())
 }
 
@@ -75,9 +76,9 @@ fn holdouts_of(arranged: [Part]) -> List<Part> {
 }
 
 fn beginning(starter: Part) -> Text {
-  (guest, opening) = (starter.guest, pitch.name(starter.opening))
-  if starter.is_on_tune(0) { return "{guest.name} starts the song on {opening}" }
-  "{guest.name} tries to start the song on {opening} but only reaches {pitch.name(guest.ceiling)}"
+  (guest, note) = (starter.guest, pitch.name(starter.tune(0)))
+  if starter.is_on_tune(0) { return "{guest.name} starts the song on {note}" }
+  "{guest.name} tries to start the song on {note} but only reaches {pitch.name(guest.ceiling)}"
 }
 
 fn who(part: Part) -> Text {
@@ -86,13 +87,13 @@ fn who(part: Part) -> Text {
 
 // The heading names the upper octave's note, so a low guest's line names their own.
 fn giving_up(part: Part, step: Step) -> Text {
-  missed = if part.guest.is_low { " on {pitch.name(song.tune(part.opening, step))}" } else { "" }
+  missed = if part.guest.is_low { " on {pitch.name(part.tune(step))}" } else { "" }
   "  {who(part)} gives up{missed} and slides down to {pitch.name(part.pitches[step])}."
 }
 
-fn place(starter: Part, step: Step) -> Text {
+fn place(opening: Opening, step: Step) -> Text {
   note = song.notes[step]
-  tune = pitch.name(song.tune(starter.opening, step) + starter.guest.shift())
+  tune = pitch.name(song.tune(opening, step))
   match step {
     0 => "Line 1, on the very first note, {tune}:"
     _ if step == song.leap => "Line {note.line}, at the great leap to {tune}:"

@@ -91,6 +91,10 @@ pub fn onset(step: Step) -> F64 {
 
 pub const duration: F64 = onset(length - 1) + notes[length - 1].seconds
 
+// How many semitones the leap is above the opening.
+pub const leap_rise: Rise = notes[leap].rise
+
+// The tune in the upper octave.
 pub fn tune(opening: Opening, step: Step) -> Pitch { opening + notes[step].rise }
 
 // The song opens on the fifth of its key, so the keynote is five semitones higher.
