@@ -12,6 +12,7 @@ import ./voice
 import ./wav
 
 const usual_party_size = 8
+const usual_file: Path = "too-high.wav"
 
 // Sings the birthday song, starting too high for everyone.
 data Options {
@@ -136,10 +137,11 @@ fn main() -> u8 {
   opening = choose_opening(options.start, party) catch e { return cli.report(e) }
   arranged = harmony.arrange(guests.settle_octaves(party, opening), opening)
   sound = wav.encode(recording.record(arranged, options.seed), voice.sample_rate)
-  path: Path = if options.out is some(file) { file.path() } else { "too-high.wav" }
+  path: Path = if options.out is some(file) { file.path() } else { usual_file }
   is_aside = is_standard_output(path)
   io.save(path, sound) catch e { return io.report(1, "too-high: couldn't save {e}") }
   say(report.tell(party, arranged), is_aside)
-  say(system.unquoted_line("Saved {options.out?.text() else "too-high.wav"}."), is_aside)
+  name: Text = options.out?.text() else usual_file.display()
+  say(system.unquoted_line("Saved {name}."), is_aside)
   0
 }
