@@ -13,9 +13,25 @@ pub type Part {
   // No note is above the ceiling.
   claim every step in 0..song.length { @pitches[step] <= @guest.ceiling }
   claim is_first_too_high(@escape, @opening, @guest)
-  claim every step in 0..song.length {
-    follows_rules(@pitches[step], step, @escape, @opening, @guest)
-  }
+  claim every step in 0..song.length { follows_rules(@cue(step), @pitches[step]) }
+
+// Where a guest stands as they come to one note of their part.
+pub data Cue {
+  guest: read Guest,
+  opening: Opening,
+  escape: Step?,
+  step: Step,
+  previous: Pitch,  // The last note that they sang, or at the start the first note of their tune.
+}
+
+pub spec fn Part.cue(self, step: Step) -> Cue {
+  previous = previous_note(@pitches, step, @guest.tune(@opening, 0))
+  Cue { guest: @guest, opening: @opening, escape: @escape, step, previous }
+}
+
+spec fn previous_note(pitches: [Pitch; song.length], step: Step, first: Pitch) -> Pitch {
+  if step == 0 { first } else { pitches[step - 1] }
+}
 
 // A guest gives up on the first note that's above their ceiling, and for no other reason.
 spec fn is_first_too_high(escape: Step?, opening: Opening, guest: Guest) -> Bool {
@@ -26,13 +42,8 @@ spec fn is_first_too_high(escape: Step?, opening: Opening, guest: Guest) -> Bool
 // A guest sings the tune until the escape. From then on they're under the tune, in the chord, from
 // a major third to two octaves below their ceiling, and no lower than their floor. The escape
 // itself lands in the triad.
-spec fn follows_rules(
-  sung: Pitch,
-  step: Step,
-  escape: Step?,
-  opening: Opening,
-  guest: Guest,
-) -> Bool {
+spec fn follows_rules(cue: Cue, sung: Pitch) -> Bool {
+  Cue { guest, opening, escape, step, .. } = cue
   if step < (escape else song.length) { return sung == guest.tune(opening, step) }
   sung < guest.tune(opening, step)
     and guest.ceiling - 24 <= sung <= guest.ceiling - 4
@@ -71,36 +82,18 @@ pub fn find_escape(opening: Opening, guest: Guest) -> Step? {
 pub data Choice { step: Step, pitch: Pitch, role: song.Role, previous: Pitch, is_landing: Bool }
 
 // The rules leave the guest this note for a step of their lower part.
-pub spec fn Part.allows(self, step: Step, sung: Pitch) -> Bool {
-  follows_rules(sung, step, @escape, @opening, @guest)
-}
+pub spec fn Part.allows(self, step: Step, sung: Pitch) -> Bool { follows_rules(@cue(step), sung) }
 
-// No note that the rules allow costs less than this one, after that previous note.
-pub spec fn is_cheapest<Cost: Ordered>(
-  sung: Pitch,
-  previous: Pitch,
-  step: Step,
-  escape: Step?,
-  opening: Opening,
-  guest: Guest,
-  cost: fn(Choice) -> Cost,
-) -> Bool {
+// No note that the rules allow on this cue costs less than the one that's sung.
+pub spec fn is_cheapest<Cost: Ordered>(cue: Cue, sung: Pitch, cost: fn(Choice) -> Cost) -> Bool {
   opaque
   every other: Pitch {
-    if follows_rules(other, step, escape, opening, guest) {
-      cost(choice_of(opening, escape, step, previous, sung))
-        <= cost(choice_of(opening, escape, step, previous, other))
-    }
+    if follows_rules(cue, other) { cost(choice_of(cue, sung)) <= cost(choice_of(cue, other)) }
   }
 }
 
-spec fn choice_of(
-  opening: Opening,
-  escape: Step?,
-  step: Step,
-  previous: Pitch,
-  pitch: Pitch,
-) -> Choice {
+spec fn choice_of(cue: Cue, pitch: Pitch) -> Choice {
+  Cue { opening, escape, step, previous, .. } = cue
   role = song.role(opening, step, pitch) else :root  // A note outside the chord is never a choice.
   Choice { step, pitch, role, previous, is_landing: escape == step }
 }
@@ -109,28 +102,25 @@ spec fn choice_of(
 pub fn sing<Cost: Ordered>(guest: Guest, opening: Opening, cost: fn(Choice) -> Cost) -> Part {
   claim result.guest == guest and result.opening == opening
   claim every step in 0..song.length {
-    before = if step == 0 { guest.tune(opening, 0) } else { result.pitches[step - 1] }
-    result.is_on_tune(step)
-      or is_cheapest(result.pitches[step], before, step, result.escape, opening, guest, cost)
+    result.is_on_tune(step) or is_cheapest(result.cue(step), result.pitches[step], cost)
   }
 
   escape = find_escape(opening, guest)
-  var pitches: [Pitch; song.length] = [0; song.length], previous = guest.tune(opening, 0)
+  first = guest.tune(opening, 0)
+  var pitches: [Pitch; song.length] = [0; song.length]
   for step in 0..song.length {
-    invariant previous == if step == 0 { guest.tune(opening, 0) } else { pitches[step - 1] }
     invariant every done in 0..step {
-      before = if done == 0 { guest.tune(opening, 0) } else { pitches[done - 1] }
+      previous = previous_note(pitches, done, first)
       done < (escape else song.length)
-        or is_cheapest(pitches[done], before, done, escape, opening, guest, cost)
+        or is_cheapest(Cue { guest, opening, escape, step: done, previous }, pitches[done], cost)
     }
 
-    pitches[step] = if escape is some(first) and step >= first {
-      lower_note(guest, opening, first, step, previous, cost)
-    } else {
+    previous = if step == 0 { first } else { pitches[step - 1] }
+    pitches[step] = if step < (escape else song.length) {
       guest.tune(opening, step)
+    } else {
+      lower_note(Cue { guest, opening, escape, step, previous }, cost)
     }
-
-    previous = pitches[step]
   }
 
   Part { guest, opening, escape, pitches }
@@ -138,54 +128,62 @@ pub fn sing<Cost: Ordered>(guest: Guest, opening: Opening, cost: fn(Choice) -> C
 
 pub fn lowest_comfortable(guest: Guest) -> Pitch { max(guest.ceiling - 24, guest.floor()) }
 
-fn lower_note<Cost: Ordered>(
-  guest: Guest,
-  opening: Opening,
-  escape: Step,
-  step: Step,
-  previous: Pitch,
-  cost: fn(Choice) -> Cost,
-) -> Pitch {
-  // Between a high floor and a low tune there may be just three semitones to choose from. But once
-  // the tune has passed the ceiling, one of them is always in the chord.
-  proved require escape <= step and guest.tune(opening, escape) > guest.ceiling
-  claim lowest_comfortable(guest) <= result <= guest.ceiling - 4
-  claim result < guest.tune(opening, step)
-  claim song.role(opening, step, result) is some(role) and if step == escape { role != :color }
-  claim is_cheapest(result, previous, step, escape, opening, guest, cost)
+// Returns the cheapest note that the rules allow. Of notes that cost the same, the plainest wins if
+// it's among them, and otherwise the lowest does.
+fn lower_note<Cost: Ordered>(cue: Cue, cost: fn(Choice) -> Cost) -> Pitch {
+  proved require has_given_up(cue)
+  claim follows_rules(cue, result)
+  claim is_cheapest(cue, result, cost)
 
-  is_landing = step == escape
-  lowest = lowest_comfortable(guest)
-  highest = min(guest.ceiling - 4, guest.tune(opening, step) - 1)
-  plainest = plainest_role(opening, step, lowest, highest)
-  var best: Pitch = song.pitch_from(opening, step, plainest, lowest)
-  var least = cost(Choice { step, pitch: best, role: plainest, previous, is_landing })
-  for pitch in lowest..highest + 1 {
-    invariant least == cost(choice_of(opening, escape, step, previous, best))
-    invariant every other in lowest..pitch {
-      if song.role(opening, step, other) is some(role) and not (is_landing and role is :color) {
-        least <= cost(choice_of(opening, escape, step, previous, other))
-      }
+  // Only a lower price replaces the best so far, so the plainest note keeps its place in a tie.
+  var best = plainest_choice(cue)
+  var least = cost(best)
+  for pitch in cue.lowest()..cue.highest() + 1 {
+    invariant best == choice_of(cue, best.pitch) and least == cost(best)
+    invariant every other in cue.lowest()..pitch {
+      if follows_rules(cue, other) { least <= cost(choice_of(cue, other)) }
     }
 
-    role = song.role(opening, step, pitch) else continue
-    if is_landing and role is :color { continue }
-    price = cost(Choice { step, pitch, role, previous, is_landing })
+    role = song.role(cue.opening, cue.step, pitch) else continue
+    choice = cue.choice(pitch, role)
+    if choice.is_landing and role is :color { continue }
+    price = cost(choice)
     if price < least {
-      best = pitch
+      best = choice
       least = price
     }
   }
 
-  best
+  best.pitch
 }
 
-// Returns the first of the triad's roles that can be sung in this range, or failing that the color.
-fn plainest_role(opening: Opening, step: Step, lowest: Pitch, highest: Pitch) -> song.Role {
-  if song.pitch_from(opening, step, :root, lowest) <= highest { return :root }
-  if song.pitch_from(opening, step, :third, lowest) <= highest { return :third }
-  if song.pitch_from(opening, step, :fifth, lowest) <= highest { return :fifth }
-  :color
+spec fn has_given_up(cue: Cue) -> Bool {
+  Cue { guest, opening, escape, step, .. } = cue
+  escape is some(first) and first <= step and guest.tune(opening, first) > guest.ceiling
+}
+
+// A note of a lower part is comfortable, and under the guest's own tune.
+fn Cue.lowest(self) -> Pitch { lowest_comfortable(@guest) }
+fn Cue.highest(self) -> Pitch { min(@guest.ceiling - 4, @guest.tune(@opening, @step) - 1) }
+
+fn Cue.choice(self, pitch: Pitch, role: song.Role) -> Choice {
+  Choice { step: @step, pitch, role, previous: @previous, is_landing: @escape == @step }
+}
+
+// The plainest note is the lowest root that's allowed, or failing that the lowest third, then the
+// fifth, and then the color.
+fn plainest_choice(cue: Cue) -> Choice {
+  // Between a high floor and a low tune there may be just three semitones to choose from. But once
+  // the tune has passed the ceiling, one of them is always in the chord.
+  proved require has_given_up(cue)
+  claim follows_rules(cue, result.pitch) and result == choice_of(cue, result.pitch)
+
+  for role in [song.Role.root, :third, :fifth] {
+    pitch = song.pitch_from(cue.opening, cue.step, role, cue.lowest())
+    if pitch <= cue.highest() { return cue.choice(pitch, role) }
+  }
+
+  cue.choice(song.pitch_from(cue.opening, cue.step, :color, cue.lowest()), :color)
 }
 
 // A start that's an octave or more under a guest's reach leaves them on the tune throughout.

@@ -31,3 +31,9 @@ test "a guest whose floor is just under the tune still has a note, though it's o
 test "the highest start leaves the lowest ceiling something to sing" {
   expect smooth_part(96, 48).pitches.all(sung => 36 <= sung <= 44)
 }
+
+// From B3, the leap's chord is E major, and Ann may land on Ab3, B3 or E4.
+test "of notes that cost the same, the plainest is sung, or else the lowest" {
+  expect pitch.name(sing(ann(69), 59, _ => 0).pitches[song.leap]) == "E4"
+  expect pitch.name(sing(ann(69), 59, choice => choice.role is :root).pitches[song.leap]) == "Ab3"
+}
