@@ -1,6 +1,8 @@
 // How the lower parts settle into harmony. Each guest listens to those who have already chosen, and
 // takes a nearby note that the chord is missing, keeping clear of the low tune and the bass line.
 // parts.stet has the rules on which notes a guest may sing at all.
+part harmony_proofs
+
 import ./guests { Guest }
 import ./parts { Choice, Part }
 import ./pitch { Opening, Pitch, octave }
@@ -8,36 +10,6 @@ import ./song { Role, Step }
 
 // Where a guest sits among the lower parts.
 type Seat = bottom | top | middle
-
-// Returns the opening that puts the leap a semitone out of reach of the second-highest guest, so
-// that at most one is left up there. A guest who's alone can't reach it either. With low guests,
-// it may be too low or too high to start from.
-pub fn too_high_for(party: [Guest]) -> Pitch {
-  require not party.is_empty()
-
-  // The leap is 12 semitones above the opening.
-  claim party.count(guest => guest.reach() >= result + 12) <= min(party.size - 1, 1)
-
-  // It's only just too high: from a semitone lower, two could reach the leap, or a lone guest.
-  claim party.count(guest => guest.reach() >= result + 11) >= min(party.size, 2)
-
-  reaches = party.map(guest => guest.reach()).sorted()
-  runner_up = max(reaches.size - 2, 0)
-
-  // The reaches are sorted, so each count is settled by splitting them at the runner-up.
-  spec top = reaches[runner_up]
-  prove reaches.count(each => each > top) <= reaches.size - runner_up - 1 by {
-    // Nobody up to the runner-up is higher.
-    count_join(reaches[..runner_up + 1], reaches[runner_up + 1..], each => each > top)
-  }
-
-  prove reaches.count(each => each >= top) >= reaches.size - runner_up by {
-    // Everyone from the runner-up on is as high.
-    count_join(reaches[..runner_up], reaches[runner_up..], each => each >= top)
-  }
-
-  reaches[runner_up] + 1 - song.leap_rise
-}
 
 // Returns the parts in the order of the guests.
 pub fn arrange(party: [Guest], opening: Opening) -> List<Part> {
@@ -146,79 +118,6 @@ spec fn has_same_escapes(one: [Part], other: [Part]) -> Bool {
     one[at].guest == other[at].guest
       and one[at].opening == other[at].opening
       and one[at].escape == other[at].escape
-  }
-}
-
-// From a higher start, at least as many guests are on lower parts at every point of the song.
-pub proof fn a_higher_start_is_no_poorer(party: [Guest], low: Opening, high: Opening, step: Step) {
-  require guests.lowest_opening(party) <= low <= high
-  claim if arrange(party, low) returns lower and arrange(party, high) returns higher {
-    lower.count(part => part.pitches[step] < part.tune(step))
-      <= higher.count(part => part.pitches[step] < part.tune(step))
-  }
-
-  // It's so guest by guest.
-  prove if arrange(party, low) returns lower and arrange(party, high) returns higher {
-    every at in 0..party.size {
-      if lower[at].pitches[step] < lower[at].tune(step) {
-        higher[at].pitches[step] < higher[at].tune(step)
-      }
-    }
-  }
-}
-
-// Coming up never changes who gives up, or where. So what's proved of giving up for a party as it
-// was typed, from a higher start or from the default, holds for the party that sings.
-pub proof fn coming_up_moves_no_escape(party: [Guest], opening: Opening, at: Int) {
-  require opening >= guests.lowest_opening(party), 0 <= at < party.size
-  claim if guests.settle_octaves(party, opening) returns settled {
-    if arrange(party, opening) returns typed and arrange(settled, opening) returns sung {
-      sung[at].escape == typed[at].escape
-    }
-  }
-}
-
-// A guest may come up from one start and stay low from a higher one, and still gives up no later.
-pub proof fn a_higher_start_breaks_no_later_in_either_octave(
-  party: [Guest],
-  low: Opening,
-  high: Opening,
-  at: Int,
-) {
-  require guests.lowest_opening(party) <= low <= high, 0 <= at < party.size
-  claim if arrange(guests.settle_octaves(party, low), low) returns lower {
-    if arrange(guests.settle_octaves(party, high), high) returns higher {
-      (higher[at].escape else song.length) <= (lower[at].escape else song.length)
-    }
-  }
-}
-
-// A guest who's low gives up exactly where they would without `low` from an octave down, whoever
-// else is there.
-pub proof fn being_low_is_starting_lower(
-  party: [Guest],
-  others: [Guest],
-  opening: Opening,
-  at: Int,
-  place: Int,
-) {
-  require opening >= 48, opening - 12 >= guests.lowest_opening(others)
-  require 0 <= at < party.size, 0 <= place < others.size
-  require party[at].is_low, others[place] == Guest { ..party[at], is_low: false }
-  claim if arrange(party, opening) returns low and arrange(others, opening - 12) returns plain {
-    low[at].escape == plain[place].escape
-  }
-}
-
-// Those on the tune sing one pitch, and the low ones sing exactly an octave under it.
-pub proof fn the_tune_is_in_strict_octaves(party: [Guest], opening: Opening, step: Step) {
-  require opening >= guests.lowest_opening(party)
-  claim if arrange(party, opening) returns arranged {
-    every part in arranged {
-      if part.is_on_tune(step) {
-        part.pitches[step] == song.tune(opening, step) - if part.guest.is_low { 12 } else { 0 }
-      }
-    }
   }
 }
 

@@ -3,6 +3,7 @@ import ./parties {
   allowed_from, arrange_after_coming_up, family, from_usual_start, invited_with_ceilings, party_of,
 }
 import ./pitch
+import ./usual_start
 
 fn chord_at(arranged: [Part], step: song.Step) -> List<Pitch> {
   Set.of(arranged.map(part => part.pitches[step])).keys().sorted()
@@ -71,14 +72,6 @@ test "the leap is that chord whatever ceilings a seed gives to its eight" {
       }
     }
   }
-}
-
-test "the usual start leaves at most one of any party on the tune" (party: List<Guest>) {
-  if party.is_empty() { return }
-  opening = too_high_for(party)
-  if not guests.lowest_opening(party) <= opening <= 96 { return }  // The command refuses these.
-  holdouts = arrange(party, opening).count(part => part.escape is none)
-  expect holdouts <= min(party.size - 1, 1)
 }
 
 test "an invited party never holds two notes a semitone apart" (seed: Int, opening: Opening) {
@@ -232,7 +225,7 @@ test "an all-low party of close ceilings has its notes from an octave down, from
 }
 
 test "a family with its men low holds together until the leap, and then opens on its root" {
-  expect pitch.name(too_high_for(family)) == "F4"
+  expect pitch.name(usual_start.too_high_for(family)) == "F4"
   check_leap(family)
   arranged = arrange(family, 65)
   for step in 0..song.leap {

@@ -8,6 +8,7 @@ import ./parts { Part }
 import ./pitch { Opening }
 import ./recording
 import ./report
+import ./usual_start
 import ./voice
 import ./wav
 
@@ -71,7 +72,7 @@ fn choose_opening(start: Text?, party: [Guest]) -> Opening {
   lowest = guests.lowest_opening(party)
   from = pitch.name(lowest)
   name = start else {
-    usual = harmony.too_high_for(party)
+    usual = usual_start.too_high_for(party)
     if lowest <= usual <= 96 { return usual }
     fail cli.invalid(
       "too-high",

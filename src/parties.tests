@@ -3,6 +3,7 @@ import ./guests { Guest }
 import ./harmony
 import ./parts { Part }
 import ./pitch { Opening }
+import ./usual_start
 
 // Reads guests as --guest does, with a space between each and the next.
 pub fn party_of(typed: Str) -> List<Guest> { typed.words().map(text => guests.parse(text)) }
@@ -29,5 +30,5 @@ pub fn arrange_after_coming_up(party: [Guest], opening: Opening) -> List<Part> {
 }
 
 pub fn from_usual_start(party: [Guest]) -> List<Part> {
-  harmony.arrange(party, harmony.too_high_for(party))
+  harmony.arrange(party, usual_start.too_high_for(party))
 }

@@ -5,6 +5,7 @@ import ./harmony
 import ./parties { allowed_from, arrange_after_coming_up, family, from_usual_start, party_of }
 import ./phrasing
 import ./pitch { Opening }
+import ./usual_start
 
 fn tell_of(opening: Opening, typed: Str) -> Text {
   party = party_of(typed)
@@ -268,7 +269,7 @@ test "a guest who can't reach the bass line keeps clear of it, but the low tune 
 }
 
 test "a low guest who'd miss the upper leap stays under their floor, from the usual start too" {
-  expect harmony.too_high_for(party_of("Bea:A4 Bo:G4:low")) == 58
+  expect usual_start.too_high_for(party_of("Bea:A4 Bo:G4:low")) == 58
   expect tell_of(58, "Bea:A4 Bo:G4:low") == """
     Bo starts the song on Bb2, and one guest politely joins in.
     Taking the tune an octave down, from Bb2: Bo.
