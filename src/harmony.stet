@@ -3,10 +3,12 @@
 // parts.stet has the rules on which notes a guest may sing at all.
 part harmony_proofs
 
+import ./bass_line { has_bass_line }
 import ./guests { Guest }
 import ./parts { Choice, Part }
 import ./pitch { Opening, Pitch, octave }
 import ./song { Role, Step }
+import ./turns { Rank, Turn, has_turn, list_turns }
 
 // Where a guest sits among the lower parts.
 type Seat = bottom | top | middle
@@ -30,8 +32,8 @@ pub fn arrange(party: [Guest], opening: Opening) -> List<Part> {
   }
 
   var arranged = party.map(guest => sing_alone(guest, opening))
-  bass_line = find_bass_line(arranged)
-  turns = list_turns(arranged, bass_line)
+  holders = bass_line.find_holders(arranged)
+  turns = list_turns(arranged, holders)
   var heard = hear_tune(arranged, opening)
   spec alone = arranged
   for done, turn in turns {
@@ -40,7 +42,7 @@ pub fn arrange(party: [Guest], opening: Opening) -> List<Part> {
 
     // The bass note is heard once its singer has had their turn, and the others keep clear of it.
     invariant every step, sound in heard {
-      if bass_line[step] is some(holder) and has_turn(turns, done, holder) {
+      if holders[step] is some(holder) and has_turn(turns, done, holder) {
         sound.bass == arranged[holder].pitches[step]
       } else {
         sound.bass is none
@@ -49,13 +51,13 @@ pub fn arrange(party: [Guest], opening: Opening) -> List<Part> {
 
     invariant every step, sound in heard {
       every past in turns[..done] {
-        if bass_line[step] is some(holder) and holder != past.at {
+        if holders[step] is some(holder) and holder != past.at {
           keeps_clear(arranged[past.at], step, sound.low_tune, arranged[holder].pitches[step])
         }
       }
     }
 
-    part = take_turn(turn, party[turn.at], opening, bass_line, heard)
+    part = take_turn(turn, party[turn.at], opening, holders, heard)
     prove part.escape == alone[turn.at].escape
     hear_lower(edit heard, opening, part)
     arranged[turn.at] = part
@@ -68,7 +70,7 @@ pub fn arrange(party: [Guest], opening: Opening) -> List<Part> {
 
   prove every step in 0..song.length {
     every at in 0..party.size {
-      if has_bass_line(arranged, at, step) { bass_line[step] == at }
+      if has_bass_line(arranged, at, step) { holders[step] == at }
     }
   }
 
@@ -102,17 +104,6 @@ spec fn low_tune_of(arranged: [Part], opening: Opening, step: Step) -> Int? {
   if is_sung and not is_all_low { song.tune(opening, step) - 12 } else { none }
 }
 
-spec fn has_bass_line(arranged: [Part], at: Int, step: Step) -> Bool {
-  not arranged[at].is_on_tune(step) and every other in 0..arranged.size {
-    arranged[other].is_on_tune(step) or depth(arranged, at) <= depth(arranged, other)
-  }
-}
-
-spec fn depth(arranged: [Part], at: Int) -> (Int, Int, Int, Int) {
-  guest = arranged[at].guest
-  (max(guest.ceiling - 24, guest.floor()), Int(guest.voice), guest.ceiling, at)
-}
-
 spec fn has_same_escapes(one: [Part], other: [Part]) -> Bool {
   one.size == other.size and every at in 0..one.size {
     one[at].guest == other[at].guest
@@ -128,146 +119,37 @@ fn sing_alone(guest: Guest, opening: Opening) -> Part {
   parts.sing(guest, opening, _ => 0)
 }
 
-// A guest who gives up: their position in the party, and their rank among all those who do.
-data Turn { at: Int, rank: Int, leavers: Int }
-
-// The guest at this position has one of the turns before `end`.
-spec fn has_turn(turns: [Turn], end: Int, at: Int) -> Bool {
-  any place, turn in turns { place < end and turn.at == at }
-}
-
-// Returns the order in which the guests choose their lower parts.
-fn list_turns(arranged: [Part], bass_line: [Int?]) -> List<Turn> {
-  proved require is_bass_line(arranged, bass_line)
-
-  // Everyone who gives up has just one turn, and it's after that of any bass they sing over.
-  claim every place, turn in result {
-    0 <= turn.at < arranged.size and not has_turn(result, place, turn.at)
-  }
-
-  claim every at, part in arranged { part.escape is none or has_turn(result, result.size, at) }
-  claim every step in 0..song.length {
-    every place, turn in result {
-      if bass_line[step] is some(holder) and holder != turn.at {
-        arranged[turn.at].is_on_tune(step) or has_turn(result, place, holder)
-      }
-    }
-  }
-
-  // The guest who ends on the bass line ranks lowest, and the rest go by their ceilings.
-  var leavers =
-    List.filled_by(arranged.size, at => at).filter(at => arranged[at].escape is not none)
-  prove lists_leavers_once(arranged, leavers)
-  leavers.sort_by(at => {
-    guest = arranged[at].guest
-    (bass_line[song.length - 1] != at, guest.ceiling, Int(guest.voice))
-  })
-
-  prove lists_leavers_once(arranged, leavers)
-
-  // Everyone has to hear the bass line before they choose. So those who have it go first, from the
-  // last to take it over back to the first, and then the rest go from the top down.
-  var turns =
-    List.filled_by(leavers.size, rank => Turn { at: leavers[rank], rank, leavers: leavers.size })
-  prove every at, part in arranged {
-    part.escape is none or any turn in turns { turn.at == at }
-  }
-
-  turns.sort_by(turn => (-takeover(bass_line, turn.at), -turn.rank))
-  prove every at, part in arranged {
-    part.escape is none or any turn in turns { turn.at == at }
-  }
-
-  prove every later in 0..turns.size {
-    every sooner in 0..later {
-      takeover(bass_line, turns[sooner].at) >= takeover(bass_line, turns[later].at)
-    }
-  }
-
-  // The bass line only passes to someone deeper, so nobody sings over a guest who had it before
-  // them.
-  prove every step in 0..song.length {
-    every at, part in arranged {
-      if not part.is_on_tune(step) and bass_line[step] is some(holder) and holder != at {
-        takeover(bass_line, holder) > takeover(bass_line, at)
-      }
-    }
-  }
-
-  turns
-}
-
-spec fn lists_leavers_once(arranged: [Part], leavers: [Int]) -> Bool {
-  (every at, part in arranged { part.escape is none or leavers.has(at) })
-    and every later in 0..leavers.size {
-      every sooner in 0..later { leavers[sooner] != leavers[later] }
-    }
-}
-
-// Returns the step on which this guest takes the bass line, or -1 if they never do.
-fn takeover(bass_line: [Int?], at: Int) -> Int { bass_line.find(at) else -1 }
-
 fn take_turn(
   turn: Turn,
   guest: Guest,
   opening: Opening,
-  bass_line: [Int?],
+  holders: [Int?],
   heard: [Sound; song.length],
 ) -> Part {
-  require bass_line.size == song.length
+  require holders.size == song.length
   claim result.guest == guest and result.opening == opening
   claim every step, sound in heard {
-    if bass_line[step] != turn.at and sound.bass is some(bass) {
+    if holders[step] != turn.at and sound.bass is some(bass) {
       keeps_clear(result, step, sound.low_tune, bass)
     }
   }
 
-  upper_seat: Seat = if turn.rank == turn.leavers - 1 { :top } else { :middle }
+  upper_seat: Seat = if turn.rank.from_bottom == turn.rank.count - 1 { :top } else { :middle }
   parts.sing(guest, opening, choice => {
-    seat: Seat = if bass_line[choice.step] == turn.at { :bottom } else { upper_seat }
-    taste = effort(choice, home_of(guest, seat, turn.rank, turn.leavers))
+    seat: Seat = if holders[choice.step] == turn.at { :bottom } else { upper_seat }
+    taste = effort(choice, home_of(guest, seat, turn.rank))
       + heard[choice.step].cost(choice, seat, song.tune(opening, choice.step))
 
     (heard[choice.step].faults(choice, seat), taste)
   })
 }
 
-// Returns the position of whoever has the bass line on each step.
-fn find_bass_line(arranged: [Part]) -> List<Int?> {
-  claim is_bass_line(arranged, result)
-
-  List.filled_by(song.length, step => find_bass(arranged, step))
-}
-
-spec fn is_bass_line(arranged: [Part], bass_line: [Int?]) -> Bool {
-  bass_line.size == song.length
-    and every step in 0..song.length { is_bass(arranged, step, bass_line[step]) }
-}
-
-spec fn is_bass(arranged: [Part], step: Step, holder: Int?) -> Bool {
-  at = holder else return every part in arranged { part.is_on_tune(step) }
-  0 <= at < arranged.size and has_bass_line(arranged, at, step)
-}
-
-// Of those who have given up by this step, the bass line goes to whoever can get lowest. That
-// needn't be the lowest ceiling, which may be a child's.
-pub fn find_bass(arranged: [Part], step: Step) -> Int? {
-  claim is_bass(arranged, step, result)
-
-  var lower = List.filled_by(arranged.size, at => at)
-  lower.retain(at => not arranged[at].is_on_tune(step))
-  copy lower.min_by(at => {
-    guest = arranged[at].guest
-    (parts.lowest_comfortable(guest), Int(guest.voice), guest.ceiling)
-  })
-}
-
 // The bottom voice is at home in the middle of its lowest octave, where there's a root nearby.
 // Similar ceilings would huddle together, so the others' homes are spread out by rank.
-fn home_of(guest: Guest, seat: Seat, rank: Int, leavers: Int) -> Int {
+fn home_of(guest: Guest, seat: Seat, rank: Rank) -> Int {
   lowest = parts.lowest_comfortable(guest)
   if seat is :bottom { return lowest + 5 }
-  max(guest.ceiling - 16 + octave * rank / (leavers - 1), lowest)
+  max(guest.ceiling - 16 + octave * rank.from_bottom / (rank.count - 1), lowest)
 }
 
 // A singer likes small steps, and to stay near home.

@@ -1,8 +1,9 @@
-// How the tests make a party.
+// How the tests make a party, arrange it, and read its chords.
 import ./guests { Guest }
 import ./harmony
 import ./parts { Part }
-import ./pitch { Opening }
+import ./pitch { Opening, Pitch }
+import ./song { Step }
 import ./usual_start
 
 // Reads guests as --guest does, with a space between each and the next.
@@ -31,4 +32,9 @@ pub fn arrange_after_coming_up(party: [Guest], opening: Opening) -> List<Part> {
 
 pub fn from_usual_start(party: [Guest]) -> List<Part> {
   harmony.arrange(party, usual_start.too_high_for(party))
+}
+
+// Returns the different notes that are sung on this step, from the lowest up.
+pub fn chord_at(arranged: [Part], step: Step) -> List<Pitch> {
+  Set.of(arranged.map(part => part.pitches[step])).keys().sorted()
 }

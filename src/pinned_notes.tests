@@ -4,8 +4,9 @@
 // If one fails and you didn't mean to change the harmony, the change has a bug. If you did, as with
 // a new price in the taste, see that the other tests pass and that these notes were meant to move.
 // Then put in the new checksum and its date, and say why in the commit.
+import ./bass_line
 import ./guests
-import ./harmony { arrange, find_bass }
+import ./harmony { arrange }
 import ./parties { family, from_usual_start, party_of }
 import ./parts { Part }
 import ./song
@@ -53,7 +54,7 @@ test "the bass line has its pinned singers and notes, from every start" {
     for opening in 48..=96 {
       arranged = arrange(party, opening)
       for step in 0..song.length {
-        holder = find_bass(arranged, step) else continue
+        holder = bass_line.find_holder(arranged, step) else continue
         line.push(holder * 128 + arranged[holder].pitches[step])
       }
     }
