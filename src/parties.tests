@@ -20,6 +20,9 @@ pub fn invited_with_ceilings(ceilings: [pitch.Ceiling]) -> List<Guest> {
   party
 }
 
+// These are the starts that the command takes if anyone is low.
+pub type HighOpening = Int where 48 <= it <= 96
+
 // The command refuses a start under C3 if anyone is low, so from there they all sing at pitch.
 pub fn allowed_from(opening: Opening, party: [Guest]) -> List<Guest> {
   party.map(guest => Guest { ..guest, is_low: guest.is_low and opening >= 48 })
