@@ -45,10 +45,8 @@ fn cost_in_chord(choice: Choice, is_top: Bool, heard: Voicing) -> Int {
   echoes_tune = (song.tune(heard.opening, heard.step) - choice.pitch) % octave == 0
   if is_top and not heard.has_tune and echoes_tune { price -= 55 }
 
-  for other, voices in heard.by_pitch {
-    if voices > 0 {
-      price += roughness(min(other, choice.pitch), (other - choice.pitch).abs())
-    }
+  for other in heard.pitches {
+    price += roughness(min(other, choice.pitch), (other - choice.pitch).abs())
   }
 
   price
@@ -88,6 +86,7 @@ table roughness(lower: Pitch, semitones: Int) -> Int {
 pub type Voicing {
   opening: Opening,
   step: Step,
+  pitches: List<Pitch> = [],  // Each is listed once, however many sing it.
   by_pitch: [Int; 128] = [0; 128],
   by_role: [Int; 4] = [0; 4],
   has_tune: Bool = false,
@@ -111,6 +110,7 @@ pub fn Voicing.hear_lower(edit self, part: Part) {
 
 fn Voicing.add(edit self, sung: Pitch) {
   role = song.role(@opening, @step, sung) else panic("every note that's sung is in its chord")
+  @pitches.push_unique(sung)
   @by_pitch[sung] += 1
   @by_role[Int(role)] += 1
 }
